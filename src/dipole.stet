@@ -1,0 +1,16 @@
+// The antenna that the user describes.
+
+const speed_of_light = 299.792458  // meters per microsecond, which suits megahertz
+
+// The range is far wider than any antenna needs. It keeps the solver's products from overflowing or
+// underflowing.
+pub type Positive = F64 where 1e-20 <= it <= 1e20, "has to be positive, from 1e-20 to 1e20"
+
+// A straight wire that's driven at its center. Lengths are in meters.
+pub data Dipole { length: Positive, radius: Positive, megahertz: Positive }
+
+pub fn Dipole.wavelength(self) -> F64 { speed_of_light / @megahertz }
+
+// The width over which the source's voltage is spread. It mustn't shrink with the segments, or its
+// capacitance would grow in every round and the impedance would have no limit to settle on.
+pub fn Dipole.feed_gap(self) -> F64 { min(@length, @wavelength()) / 50 }

@@ -1,0 +1,43 @@
+// The method of moments: one solve of a dipole, with a given number of equal segments.
+import math { tau }
+import ./complex { Complex }
+import ./coupling { Segment }
+import ./dipole { Dipole }
+import ./quadrature
+import ./toeplitz
+
+// Returns the voltage divided by the current at the center, in ohms. The count has to be even, so
+// that a joint is at the center.
+pub fn feed_impedance(dipole: Dipole, segments: Int) -> Complex {
+  require segments >= 2, segments % 2 == 0
+
+  Complex { re: 1 } / currents(dipole, segments)[segments / 2 - 1]
+}
+
+// Returns the current that one volt drives through each joint between segments, from end to end.
+fn currents(dipole: Dipole, segments: Int) -> List<Complex> {
+  segment_length = dipole.length / F64(segments)
+  segment = Segment {
+    phase: tau * segment_length / dipole.wavelength(),
+    radius: dipole.radius / segment_length,
+  }
+
+  joints = segments - 1
+  gap = dipole.feed_gap() / segment_length
+  voltages = List.filled_by(joints, joint => voltage(segment, gap, F64(joint - joints / 2)))
+  toeplitz.solve(segment.mutual_impedances(joints), voltages)
+}
+
+// Returns the share of the source's volt that drives the shape at `joint`, which is the mean of
+// that shape over the gap. Both are measured in segments, and `joint` from the center.
+fn voltage(segment: Segment, gap: F64, joint: F64) -> Complex {
+  var total = Complex {}
+  for start in [joint - 1, joint] {
+    (low, high) = (max(start, -gap / 2), min(start + 1, gap / 2))
+    if low < high {
+      total += quadrature.smooth(low, high, z => Complex { re: segment.shape((z - joint).abs()) })
+    }
+  }
+
+  total / gap
+}

@@ -1,0 +1,84 @@
+import math { pi, tau }
+import ./complex { Complex }
+import ./dipole { Dipole }
+import ./hallen
+
+// At this frequency, a meter is a wavelength.
+fn in_wavelengths(length: F64, radius: F64) -> Dipole {
+  Dipole { length, radius, megahertz: 299.792458 }
+}
+
+test "a half-wave dipole of two segments has the textbook's impedance" {
+  impedance = feed_impedance(in_wavelengths(0.5, 1e-9), 2)
+  expect (impedance - Complex { re: 73.08, im: 42.52 }).abs() < 0.02
+}
+
+// The formulas are the limits for a thin wire, which are approached as 1 / ln(length / radius).
+test "a short dipole has the textbook's impedance, however short it is" {
+  length = each(1e-2, 1e-5, 1e-9)
+  radius = length * 1e-10
+  impedance = feed_impedance(in_wavelengths(length, radius), 256)
+  resistance = 20 * (pi * length).powi(2)
+  reactance = -120 * ((length / (2 * radius)).ln() - 1) / (pi * length).tan()
+
+  // They assume no gap. Ours rounds 1% off the peak of the triangular current.
+  expect (0.99 * impedance.re / resistance).is_near(1, 0.02)
+  expect (0.99 * impedance.im / reactance).is_near(1, 0.001)
+}
+
+test "the impedance agrees with Hallén's equation, from short wires to long ones" {
+  length = each(0.05, 0.3, 0.48, 0.5, 0.75, 1.0, 1.5)
+  radius = each(1e-7, 1e-4) * length
+  expected = hallen.feed_impedance(length, radius, min(length, 1.0) / 50, 256)
+  impedance = feed_impedance(in_wavelengths(length, radius), 256)
+  expect (impedance.re - expected.re).abs() < 0.005 * expected.re
+  expect (impedance.im - expected.im).abs() < 0.005 * expected.abs()
+}
+
+test "only the wire's size in wavelengths matters" {
+  scale = each(1e-15, 0.03, 1e15)
+  scaled = Dipole { length: 0.7 * scale, radius: 1e-3 * scale, megahertz: 299.792458 / scale }
+  expect (feed_impedance(scaled, 32) - feed_impedance(in_wavelengths(0.7, 1e-3), 32)).abs() < 1e-8
+}
+
+// Samples the current at the middle of each of `count` equal parts of a span around the center.
+fn sample_current(
+  dipole: Dipole,
+  joints: [Complex],
+  span: F64,
+  count: Int,
+) -> List<(F64, Complex)> {
+  step = dipole.length / F64(joints.size + 1)
+  List.filled_by(count, i => {
+    z = span * ((F64(i) + 0.5) / F64(count) - 0.5)
+    var current = Complex {}
+    for joint, peak in joints {
+      distance = (z + dipole.length / 2 - F64(joint + 1) * step).abs()
+      if distance < step {
+        current += peak * (tau * (step - distance)).sin() / (tau * step).sin()
+      }
+    }
+
+    (z, current)
+  })
+}
+
+test "the power that goes in is the power in the far field" {
+  dipole = in_wavelengths(each(1e-4, 0.2, 0.5, 1.0, 3.3), 1e-6)
+  joints = currents(dipole, 64)
+  supplied = sample_current(dipole, joints, dipole.feed_gap(), 200).map(at => at.1.re / 200)
+
+  along_wire = sample_current(dipole, joints, dipole.length, 1024)
+  radiated = List.filled_by(200, i => {
+    cosine = (F64(i) + 0.5) / 200
+    var moment = Complex {}
+    for (z, current) in along_wire {
+      angle = tau * z * cosine
+      moment += current * Complex { re: angle.cos(), im: angle.sin() } * dipole.length / 1024
+    }
+
+    376.7303 * pi * moment.abs().powi(2) * (1 - cosine * cosine) / 200
+  })
+
+  expect (math.sum(radiated) / math.sum(supplied)).is_near(1, 1e-4)
+}
