@@ -1,0 +1,89 @@
+// Decides whether the impedance has stopped changing.
+import ./complex { Complex }
+import ./dipole { Positive }
+
+// How many of the latest rounds have to agree. Two can agree by chance, where the values turn
+// around.
+pub const rounds_to_agree = 3
+
+pub type Tolerance = percent(Positive) | ohms(Positive)
+
+Tolerance is Shown {
+  fn text(self) -> Text {
+    match self {
+      :percent(amount) => "{amount}%"
+      :ohms(amount) => "{amount}ohm"
+    }
+  }
+}
+
+pub Tolerance is FromText {
+  misfit = "has to be a positive number and its unit, such as 2% or 0.5ohm"
+
+  fn read(text: Str) -> Tolerance? {
+    if text.strip_suffix("%") is some(number) { return :percent(try read_positive(number)) }
+    :ohms(try read_positive(try text.strip_suffix("ohm")))
+  }
+}
+
+fn read_positive(text: Str) -> Positive? { Positive.of(try text.to_float()) }
+
+// Returns how far each part may be from `latest`, in ohms.
+//
+// A share of a reactance near zero is a bound that nothing could meet, so there it's a share of the
+// resistance. That doesn't go both ways: a short dipole's huge reactance says nothing about its
+// tiny resistance.
+fn Tolerance.allowance(self, latest: Complex) -> Complex {
+  match self {
+    :ohms(amount) => Complex { re: amount, im: amount }
+    :percent(amount) => Complex {
+      re: amount / 100 * latest.re,
+      im: amount / 100 * max(latest.im.abs(), latest.re),
+    }
+  }
+}
+
+// The rule in a user's terms, for claims.
+pub spec fn is_within(tolerance: Tolerance, earlier: Complex, latest: Complex) -> Bool {
+  resistance_change = (latest.re - earlier.re).abs()
+  reactance_change = (latest.im - earlier.im).abs()
+  match tolerance {
+    :ohms(ohms) => resistance_change <= ohms and reactance_change <= ohms
+    :percent(percent) => resistance_change <= percent / 100 * latest.re
+      and reactance_change <= percent / 100 * max(latest.im.abs(), latest.re)
+  }
+}
+
+pub spec fn last_three_agree(tolerance: Tolerance, impedances: [Complex]) -> Bool {
+  count = impedances.size
+  count >= 3
+    and is_within(tolerance, impedances[count - 2], impedances[count - 1])
+    and is_within(tolerance, impedances[count - 3], impedances[count - 1])
+}
+
+// `impedances` has each round's result, in order.
+pub fn Tolerance.has_settled(self, impedances: [Complex]) -> Bool {
+  claim result == last_three_agree(self, impedances)
+
+  if impedances.size < rounds_to_agree { return false }
+  latest = impedances[impedances.size - 1]
+  allowed = @allowance(latest)
+  for index in impedances.size - rounds_to_agree..impedances.size - 1 {
+    change = latest - impedances[index]
+    if not (change.re.abs() <= allowed.re and change.im.abs() <= allowed.im) { return false }
+  }
+
+  true
+}
+
+// However large the reactance is, it never excuses a resistance that's still moving.
+pub proof fn reactance_hides_nothing(
+  percent: Positive,
+  first: Complex,
+  second: Complex,
+  latest: Complex,
+) {
+  require percent <= 10, 1e-30 <= latest.re <= 1e30
+  require second.re >= 1.2 * latest.re or second.re <= 0.8 * latest.re
+  claim not Tolerance.percent(percent).has_settled([first, second, latest])
+}

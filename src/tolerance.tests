@@ -1,0 +1,43 @@
+import ./complex { Complex }
+
+fn settles(tolerance: Tolerance, rounds: [(F64, F64)]) -> Bool {
+  tolerance.has_settled(rounds.map(((re, im)) => Complex { re, im }))
+}
+
+test "a tolerance needs a positive number and a unit" {
+  expect Tolerance.read("2%") == :percent(2)
+  expect Tolerance.read("1e-3ohm") == :ohms(0.001)
+  expect Tolerance.read(each("", "2", "%", "0%", "-1%", "NaN%", "infohm", "2 ohm", "2%%")) is none
+}
+
+test "fewer than three rounds never settle" {
+  expect not settles(:percent(50), List.filled(each(0..3), (73.0, 42.0)))
+}
+
+test "only the last three rounds count, and all of them do" {
+  expect settles(:ohms(1), [(9, 9), (73, 42), (73.5, 42.5), (74, 43)])
+  expect not settles(:ohms(1), [(70, 42), (73, 42), (73, 42)])
+  expect not settles(:ohms(1), [(73, 42), (70, 42), (73, 42)])
+  expect not settles(:ohms(1), [(73, 42), (73.75, 42), (74.5, 42)])
+}
+
+test "each part has to settle, even beside a far larger one" {
+  expect not settles(:percent(1), [(0.020, -9000), (0.021, -9000), (0.022, -9000)])
+  expect not settles(:percent(1), [(0.02, -9200), (0.02, -9100), (0.02, -9000)])
+  expect settles(:percent(1), [(0.02, -9020), (0.02, -9010), (0.02, -9000)])
+}
+
+test "a reactance near zero can settle, but isn't let off" {
+  tolerance = each(Tolerance.percent(1), Tolerance.ohms(0.7))
+  expect settles(tolerance, [(70, -0.3), (70, 0.1), (70, 0)])
+  expect settles(tolerance, [(70, 0), (70, 0), (70, 0)])
+  expect not settles(tolerance, [(70, -2), (70, -1), (70, 0)])
+  expect not settles(tolerance, [(70, 0.5), (70, 0.5), (70, -0.5)])
+}
+
+test "a NaN never settles" {
+  odd = each((F64.nan(), 0.0), (70.0, F64.nan()))
+  tolerance = each(Tolerance.percent(1), Tolerance.ohms(1))
+  expect not settles(tolerance, [odd, (70, 0), (70, 0)])
+  expect not settles(tolerance, [(70, 0), (70, 0), odd])
+}
