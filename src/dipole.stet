@@ -14,3 +14,5 @@ pub fn Dipole.wavelength(self) -> F64 { speed_of_light / @megahertz }
 // The width over which the source's voltage is spread. It mustn't shrink with the segments, or its
 // capacitance would grow in every round and the impedance would have no limit to settle on.
 pub fn Dipole.feed_gap(self) -> F64 { min(@length, @wavelength()) / 50 }
+
+pub fn Dipole.segment_length(self, segments: Int) -> F64 { @length / F64(segments) }

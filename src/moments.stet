@@ -16,7 +16,7 @@ pub fn feed_impedance(dipole: Dipole, segments: Int) -> Complex {
 
 // Returns the current that one volt drives through each joint between segments, from end to end.
 fn currents(dipole: Dipole, segments: Int) -> List<Complex> {
-  segment_length = dipole.length / F64(segments)
+  segment_length = dipole.segment_length(segments)
   segment = Segment {
     phase: tau * segment_length / dipole.wavelength(),
     radius: dipole.radius / segment_length,
