@@ -1,0 +1,64 @@
+import ./dipole { Dipole }
+import ./moments
+
+const usual = Criteria { tolerance: :percent(2), min_radii: 2 }
+
+fn in_wavelengths(length: F64, radius: F64) -> Dipole {
+  Dipole { length, radius, megahertz: 299.792458 }
+}
+
+fn refine_quietly(dipole: Dipole, criteria: Criteria) -> Outcome {
+  refine(dipole, criteria, _ => {})
+}
+
+test "each round is passed on as it's solved" {
+  dipole = in_wavelengths(0.5, 1e-5)
+  var seen = List<Rounds>()
+  outcome = refine(dipole, usual, rounds => seen.push(rounds))
+  expect outcome.verdict == :converged
+  expect seen.map(rounds => rounds.segments) == [[32], [32, 64], [32, 64, 128]]
+  expect outcome.rounds.impedances
+    == [32, 64, 128].map(count => moments.feed_impedance(dipole, count))
+}
+
+test "the limit stops refining before the round that would break it" {
+  outcome = refine_quietly(in_wavelengths(0.5, 1e-3), Criteria { ..usual, tolerance: :ohms(0.01) })
+  expect outcome.rounds.segments == [32, 64, 128]
+  expect outcome.verdict == :stopped(:too_short, 256)
+}
+
+test "settling in the last round that's allowed is converged" {
+  outcome = refine_quietly(in_wavelengths(0.5, 1e-5), Criteria { ..usual, min_radii: 390 })
+  expect outcome.verdict == :converged
+}
+
+test "nothing is solved if the first round would break the limit" {
+  outcome = refine_quietly(in_wavelengths(0.5, 0.2), usual)
+  expect outcome == Outcome { rounds: Rounds {}, verdict: :stopped(:too_short, 2) }
+}
+
+test "a resonant dipole converges, though its reactance changes sign" {
+  outcome = refine_quietly(in_wavelengths(0.4878, 1e-5), usual)
+  expect outcome.verdict == :converged
+  expect outcome.rounds.impedances[0].im < 0 < outcome.rounds.impedances[2].im
+}
+
+test "a result that no antenna could have isn't converged" {
+  outcome =
+    refine_quietly(in_wavelengths(0.5, 0.5), Criteria { tolerance: :ohms(1e9), min_radii: 1e-3 })
+  expect outcome.verdict == :unphysical
+}
+
+// This is the harm that the rule for settling is meant to prevent.
+test "a converged answer is within its tolerance of one with far more segments" {
+  length = each(0.01, 0.3, 0.48, 0.5, 0.9, 1.0, 1.5)
+  dipole = in_wavelengths(length, length * each(1e-3, 1e-4, 1e-6))
+  finest = moments.feed_impedance(dipole, 4096)
+  for percent in [5.0, 2.0, 1.0] {
+    outcome = refine_quietly(dipole, Criteria { tolerance: :percent(percent), min_radii: 0.1 })
+    expect outcome.verdict == :converged
+    answer = outcome.rounds.impedances.last() else panic("a converged answer has rounds")
+    expect (answer.re - finest.re).abs() <= percent / 100 * finest.re
+    expect (answer.im - finest.im).abs() <= percent / 100 * max(finest.im.abs(), finest.re)
+  }
+}
