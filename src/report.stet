@@ -1,0 +1,83 @@
+// The text that the command prints. Each function returns whole lines.
+import printf
+import ./complex { Complex }
+import ./dipole { Dipole }
+import ./refinement { Criteria, Outcome, Rounds, Verdict }
+import ./tolerance { rounds_to_agree }
+
+pub fn heading(dipole: Dipole) -> Text {
+  wavelengths = rough(dipole.length / dipole.wavelength())
+  "{dipole.megahertz} MHz: {wavelengths} wavelengths long, with a {rough(dipole.feed_gap())} m feed gap\n"
+    + columns(["segments", "radii each", "R (ohm)", "X (ohm)", "change in R", "change in X"])
+}
+
+pub fn latest_round(dipole: Dipole, rounds: Rounds) -> Text {
+  latest = rounds.segments.size - 1
+  (segments, impedance) = (rounds.segments[latest], rounds.impedances[latest])
+  var cells: List<Text> = [
+    "{segments}",
+    rough(dipole.segment_length(segments) / dipole.radius),
+    precise(impedance.re),
+    precise(impedance.im),
+  ]
+  if latest > 0 {
+    change = impedance - rounds.impedances[latest - 1]
+    cells += [rough(change.re), rough(change.im)]
+  }
+
+  columns(cells)
+}
+
+// Gives the last result with its label, and then why refining stopped.
+pub fn conclusion(criteria: Criteria, outcome: Outcome) -> Text {
+  answer = if outcome.rounds.impedances.last() is some(last) {
+    "Z = {ohms(last)}"
+  } else {
+    "no result"
+  }
+
+  "{label(outcome.verdict)}: {answer}\n  {reason(criteria, outcome)}\n"
+}
+
+fn label(verdict: Verdict) -> Str {
+  if verdict is :converged { "converged" } else { "unconverged" }
+}
+
+fn reason(criteria: Criteria, outcome: Outcome) -> Text {
+  match outcome.verdict {
+    :converged =>
+      "R and X both stayed within {criteria.tolerance} over the last {rounds_to_agree} rounds."
+    :stopped(limit, refused) => {
+      needs = if outcome.rounds.segments.is_empty() {
+        "The first round needs at least {refused} segments"
+      } else {
+        "The next round needs {refused} segments"
+      }
+
+      match limit {
+        :too_short =>
+          "{needs}, which would be shorter than the limit of {criteria.min_radii} radii."
+        :too_many => "{needs}, which is too many to solve."
+      }
+    }
+    :unphysical => "No antenna has that impedance, so the thin-wire model has failed for this wire."
+  }
+}
+
+fn columns(cells: [Text]) -> Text { cells.map(cell => cell.pad_start(12)).join(" ") + "\n" }
+
+fn ohms(impedance: Complex) -> Text {
+  sign = if impedance.im < 0 { "-" } else { "+" }
+  "{precise(impedance.re)} {sign} j{precise(impedance.im.abs())} ohm"
+}
+
+// Six significant digits, with any trailing zeros.
+fn precise(number: F64) -> Text {
+  text = printf.format("%#.6g", [:float(number)]) catch _ { panic("the format is valid") }
+  text.trim_suffix(".")
+}
+
+fn rough(number: F64) -> Text { printf.format_double(number, 'g', 4) }
+
+expect ohms(Complex { re: 73, im: 42.5 }) == "73.0000 + j42.5000 ohm"
+expect ohms(Complex { re: 1.5e-7, im: -127970 }) == "1.50000e-07 - j127970 ohm"
