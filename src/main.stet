@@ -4,6 +4,7 @@
 import cli
 import io
 import ./dipole { Dipole, Positive }
+import ./moments
 import ./refinement { Criteria }
 import ./report
 import ./tolerance { Tolerance }
@@ -26,6 +27,14 @@ Options is cli.Cli {
   radius as "-r --radius METERS",
   tolerance as "-t --tolerance AMOUNT",
   min_segment as "-m --min-segment RADII"
+}
+
+// Whatever calls the solver, its segments respect the length, radius and limit on the command line.
+claim before moments.feed_impedance(solved, count) {
+  any cli.read<Options>(_, _, _, _, _) returned options {
+    solved.length == options.length
+      and options.length / F64(count) >= options.min_segment * options.radius
+  }
 }
 
 // Returns true if every frequency converged.

@@ -23,10 +23,10 @@ pub data Outcome { rounds: Rounds, verdict: Verdict }
 pub fn refine<E>(dipole: Dipole, criteria: Criteria, on_round: fn(Rounds) fails E) -> Outcome {
   // No solve has segments that are too short.
   claim before moments.feed_impedance(solved, count) {
-    solved.length / F64(count) >= criteria.min_radii * solved.radius
+    identical(solved, dipole) and dipole.length / F64(count) >= criteria.min_radii * dipole.radius
   } except [on_round]
 
-  // Converged means that the last three rounds agree, and refining stops at the first that do.
+  // Converged means that the last three rounds agree.
   claim if succeeds and result.verdict is not :unphysical {
     (result.verdict is :converged) == last_three_agree(criteria.tolerance, result.rounds.impedances)
   }
