@@ -16,3 +16,6 @@ pub fn Dipole.wavelength(self) -> F64 { speed_of_light / @megahertz }
 pub fn Dipole.feed_gap(self) -> F64 { min(@length, @wavelength()) / 50 }
 
 pub fn Dipole.segment_length(self, segments: Int) -> F64 { @length / F64(segments) }
+
+// The solver ignores the wire's end caps, and any change of phase across its width.
+pub fn Dipole.is_thin(self) -> Bool { @radius <= min(@length, @wavelength()) / 50 }

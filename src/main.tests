@@ -82,6 +82,16 @@ test "each frequency is refined alone, and one that's unconverged sets the exit 
   })
 }
 
+test "a wire that isn't thin gets a warning, even if a low limit lets it converge" with scenarios {
+  (arguments, is_warned) =
+    each(("-l 1 -r 0.019 144", false), ("-l 1 -r 0.021 144", true), ("-l 2 -r 0.021 300", true))
+  with_tool(() => {
+    result = run_command("-m 0.01 -t 10% {arguments}")
+    expect result.exit_code == 0
+    expect result.stdout.contains("\nwarning: the radius is over 2%") == is_warned
+  })
+}
+
 test "a bad command line is refused before anything is solved" with scenarios {
   (arguments, message) = each(
     ("-l 0 -r 0.001 14", "--length: has to be positive"),

@@ -5,9 +5,13 @@ import ./dipole { Dipole }
 import ./refinement { Criteria, Outcome, Rounds, Verdict }
 import ./tolerance { rounds_to_agree }
 
+const thick_wire_warning =
+  "warning: the radius is over 2% of the length or the wavelength, so this isn't a thin wire.\n"
+
 pub fn heading(dipole: Dipole) -> Text {
   wavelengths = rough(dipole.length / dipole.wavelength())
   "{dipole.megahertz} MHz: {wavelengths} wavelengths long, with a {rough(dipole.feed_gap())} m feed gap\n"
+    + (if dipole.is_thin() { "" } else { thick_wire_warning })
     + columns(["segments", "radii each", "R (ohm)", "X (ohm)", "change in R", "change in X"])
 }
 
