@@ -82,3 +82,11 @@ test "the power that goes in is the power in the far field" {
 
   expect (math.sum(radiated) / math.sum(supplied)).is_near(1, 1e-4)
 }
+
+test "a thin wire has a positive resistance at the ends of the accepted range" {
+  (length, megahertz) =
+    each((1e-18, 1e-20), (1e-18, 1e20), (1.0, 1e-20), (1e20, 1e-20), (1e20, 2e-17))
+  dipole = Dipole { length, radius: each(1e-20, length / 64), megahertz }
+  impedance = feed_impedance(dipole, 32)
+  expect impedance.re > 0 and impedance.abs().is_finite()
+}
