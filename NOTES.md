@@ -1,8 +1,9 @@
 # Notes
 
 ## Open questions
-- SPEC.md doesn't say what the tolerance is a share of, or how many rounds have to agree.
-- SPEC.md doesn't say what to print when even the first round's segments would be too short.
+- SPEC.md doesn't say what the tolerance is a share of, or how many rounds have to agree. We take a percentage or ohms, and ask for three rounds, since two can agree by chance. README.md has the rule.
+- SPEC.md doesn't say what to print when even the first round's segments would be too short. We solve nothing, and print "unconverged: no result" with the reason.
+- Should the user be able to set the feed gap? SPEC.md leaves the feed model to us, so it's fixed, but high impedances depend on it.
 
 ## What must always hold
 1. The impedance is that of the antenna I described: it agrees with theory, and the power that goes in is the power that's radiated.
@@ -11,3 +12,12 @@
 4. Nothing is ever solved with segments shorter than my multiple of the radius.
 5. If that limit comes first, I'm told so, and the last result is labeled unconverged.
 6. Each round has twice the segments of the one before, and I see every round.
+
+## Other rules
+- Segment counts are powers of two. The first round's segments are at most two feed gaps long, which means 32 of them up to one wavelength. Coarser rounds can agree on a wrong answer.
+- A wire that's too thick for that first round gets one round, as fine as the limit allows, and is unconverged. If those segments would be over a quarter of a wavelength, there's no result.
+- A segment may be exactly as long as the limit. The comparison is in floating point, so a decimal tie can fall either way.
+- Frequencies are solved one at a time, in the order given. One that's unconverged doesn't stop the rest.
+- A radius over 2% of the length or of the wavelength gets a warning, and is still solved.
+- A round whose resistance isn't positive, or that isn't finite, ends that frequency as unconverged.
+- Two limits are the machine's and not the spec's. Each number has to be from 1e-20 to 1e20, so that the arithmetic can't overflow. Refining stops as unconverged after 2^24 segments, a round that would take about a week.
