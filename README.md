@@ -16,7 +16,7 @@ Build it with `stet release -o out/dipole`. Lengths are in meters, and frequenci
       R and X both stayed within 2% over the last 3 rounds.
 
     $ out/dipole --length 1 --radius 0.001 --tolerance 0.5ohm --min-segment 8 144 146 148 | grep -A1 converged
-    unconverged: Z = 72.6829 + j3.34542 ohm
+    unconverged: Z = 72.7082 + j3.48189 ohm
       The next round needs 128 segments, which would be shorter than the limit of 8 radii.
     …
 
