@@ -1,6 +1,7 @@
-// A second solver, to check the first against. It shares none of its choices: it uses Hallén's
-// equation, the reduced kernel, linear currents, point matching and Gaussian elimination.
-import math { tau }
+// Two more solvers, to check the program's against. They share none of its choices: they use
+// Hallén's equation, linear currents, point matching and Gaussian elimination. The first has the
+// reduced kernel, which only suits very thin wires, and the second has a tube's exact kernel.
+import math { pi, tau }
 import ./complex { Complex }
 
 // Lengths are in wavelengths. At each joint z of one arm, and at its tip, the equation is
@@ -45,6 +46,71 @@ fn triangle_potential(peak: F64, step: F64, radius: F64) -> Complex {
   }
 
   total
+}
+
+// Solves the same equation for a tube. The current bends sharply at the tip and at the gap's edge,
+// so the joints crowd toward those, and 64 on each arm do the work of thousands of equal segments.
+pub fn tube_impedance(length: F64, radius: F64, gap: F64) -> Complex {
+  (arm, in_gap) = (64, 8)
+  joints = List.filled_by(arm + 1, i => if i < in_gap {
+    gap / 2 * F64(i) / F64(in_gap)
+  } else {
+    even = F64(i - in_gap) / F64(arm - in_gap)
+    crowded = even * even * (1 + (1 - even) * (2 + 3 * (1 - even)))
+    gap / 2 + (length - gap) / 2 * crowded
+  })
+
+  equations = joints.map(z => {
+    var row = List.filled(arm + 1, Complex {})
+    for joint in 0..arm {
+      // The other arm is this one's mirror image.
+      for seen_from in [z, -z] {
+        (falling, rising) =
+          ramp_potentials(joints[joint] - seen_from, joints[joint + 1] - seen_from, radius)
+        row[joint] += falling
+        row[joint + 1] += rising
+      }
+    }
+
+    // The tip has no current, so its column is C's.
+    row[arm] = Complex { re: (tau * z).cos() }
+    source = if z < gap / 2 {
+      (1 - (tau * z).cos() * (pi * gap).cos()) / (pi * gap)
+    } else {
+      (tau * z).sin() * (pi * gap).sin() / (pi * gap)
+    }
+
+    row.push(Complex { im: -tau / 376.7303 * source })
+    row
+  })
+
+  Complex { re: 1 } / eliminate(equations)[0]
+}
+
+// Returns the potentials, on the tube's surface at 0, of two currents on the part from `low` to
+// `high`: one that falls from 1 to 0, and one that rises. Each is a mean over filaments around the
+// tube, which crowd toward the nearest one.
+fn ramp_potentials(low: F64, high: F64, radius: F64) -> (Complex, Complex) {
+  width = high - low
+  var whole = Complex {}, rising = Complex {}
+  for filament in 0..16 {
+    even = pi * (F64(filament) + 0.5) / 16
+    chord = 2 * radius * ((even - even.sin()) / 2).sin()
+    share = (1 - even.cos()) / 16
+
+    // 1 / R has a closed form, and two Gauss points are enough for the rest.
+    static_part = (high / chord).asinh() - (low / chord).asinh()
+    whole.re += share * static_part
+    rising.re += share * (high.hypot(chord) - low.hypot(chord) - low * static_part) / width
+    for height in [0.5 - 0.5 / 3.0.sqrt(), 0.5 + 0.5 / 3.0.sqrt()] {
+      range = (low + height * width).hypot(chord)
+      rest = Complex { re: (tau * range).cos() - 1, im: -(tau * range).sin() } / range
+      whole += rest * (share * width / 2)
+      rising += rest * (share * width / 2 * height)
+    }
+  }
+
+  (whole - rising, rising)
 }
 
 // Each row ends with its right side.

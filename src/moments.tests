@@ -35,6 +35,28 @@ test "the impedance agrees with Hallén's equation, from short wires to long one
   expect (impedance.im - expected.im).abs() < 0.005 * expected.abs()
 }
 
+// The error at the tips halves with the segments, so two solves give the value that they approach.
+test "tubing approaches the impedance of Hallén's equation with the exact kernel" {
+  length = each(0.05, 0.3, 0.47, 0.5, 0.75, 1.0, 1.5)
+  dipole = in_wavelengths(length, length / each(100.0, 400.0, 2000.0))
+  expected = hallen.tube_impedance(length, dipole.radius, min(length, 1.0) / 50)
+  expect is_within(0.1, feed_impedance(dipole, 2048) * 2 - feed_impedance(dipole, 1024), expected)
+}
+
+// These are the last rounds that the default limit allows. README.md quotes the errors.
+test "tubing that's cut as finely as the limit allows is near its true impedance" {
+  length = each(0.05, 0.3, 0.47, 0.5, 0.75, 1.0, 1.5)
+  (radii, segments, percent) = each((100.0, 32, 6.5), (400.0, 128, 3.5), (2000.0, 512, 1.0))
+  dipole = in_wavelengths(length, length / radii)
+  expected = hallen.tube_impedance(length, dipole.radius, min(length, 1.0) / 50)
+  expect is_within(percent, feed_impedance(dipole, segments), expected)
+}
+
+fn is_within(percent: F64, impedance: Complex, expected: Complex) -> Bool {
+  (impedance.re - expected.re).abs() <= percent / 100 * expected.re
+    and (impedance.im - expected.im).abs() <= percent / 100 * max(expected.im.abs(), expected.re)
+}
+
 test "only the wire's size in wavelengths matters" {
   scale = each(1e-15, 0.03, 1e15)
   scaled = Dipole { length: 0.7 * scale, radius: 1e-3 * scale, megahertz: 299.792458 / scale }
@@ -63,8 +85,15 @@ fn sample_current(
   })
 }
 
+// Returns the field of a ring of current, as a share of a filament's. `angle` is how far the phase
+// at the ring's front is from that at its center. This is the Bessel function J0.
+fn ring_factor(angle: F64) -> F64 {
+  math.sum(List.filled_by(16, i => (angle * (pi * (F64(i) + 0.5) / 16).cos()).cos() / 16))
+}
+
 test "the power that goes in is the power in the far field" {
-  dipole = in_wavelengths(each(1e-4, 0.2, 0.5, 1.0, 3.3), 1e-6)
+  length = each(1e-4, 0.2, 0.5, 1.0, 3.3)
+  dipole = in_wavelengths(length, each(1e-6, length / 2000, length / 400, length / 100))
   joints = currents(dipole, 64)
   supplied = sample_current(dipole, joints, dipole.feed_gap(), 200).map(at => at.1.re / 200)
 
@@ -77,6 +106,7 @@ test "the power that goes in is the power in the far field" {
       moment += current * Complex { re: angle.cos(), im: angle.sin() } * dipole.length / 1024
     }
 
+    moment *= ring_factor(tau * dipole.radius * (1 - cosine * cosine).sqrt())
     376.7303 * pi * moment.abs().powi(2) * (1 - cosine * cosine) / 200
   })
 

@@ -1,4 +1,5 @@
 import ./dipole { Dipole }
+import ./hallen
 import ./moments
 
 const usual = Criteria { tolerance: :percent(2), min_radii: 2 }
@@ -61,4 +62,16 @@ test "a converged answer is within its tolerance of one with far more segments" 
     expect (answer.re - finest.re).abs() <= percent / 100 * finest.re
     expect (answer.im - finest.im).abs() <= percent / 100 * max(finest.im.abs(), finest.re)
   }
+}
+
+test "a converged answer for tubing is within its tolerance of another solver's" {
+  length = each(0.05, 0.3, 0.47, 0.5, 0.75, 1.0)
+  (radii, percent) = each((300.0, 10.0), (600.0, 5.0), (2000.0, 2.0))
+  dipole = in_wavelengths(length, length / radii)
+  outcome = refine_quietly(dipole, Criteria { ..usual, tolerance: :percent(percent) })
+  expect outcome.verdict == :converged
+  answer = outcome.rounds.impedances.last() else panic("a converged answer has rounds")
+  expected = hallen.tube_impedance(length, dipole.radius, length / 50)
+  expect (answer.re - expected.re).abs() <= percent / 100 * expected.re
+  expect (answer.im - expected.im).abs() <= percent / 100 * max(expected.im.abs(), expected.re)
 }
