@@ -3,10 +3,12 @@
 // Prints each frequency's rounds as they're solved, and then its answer.
 import cli
 import io
+import ./coupling { Segment }
 import ./dipole { Dipole, Positive }
 import ./moments
 import ./refinement { Criteria }
 import ./report
+import ./toeplitz
 import ./tolerance { Tolerance }
 
 type Frequencies = List<Positive> where it.size > 0
@@ -36,6 +38,24 @@ claim before moments.feed_impedance(solved, count) {
       and options.length / F64(count) >= options.min_segment * options.radius
   }
 }
+
+// So do the segments that the solver then cuts, which is the only way to set up or solve a system.
+claim before Segment.mutual_impedances(segment, joints) {
+  any cli.read<Options>(_, _, _, _, _) returned options {
+    meters = options.length / F64(joints + 1)
+    identical(segment.radius, options.radius / meters)
+      and meters >= options.min_segment * options.radius
+  }
+}
+
+// However the limit is worked out, no segment is stubbier than it allows, apart from rounding.
+claim before Segment.mutual_impedances(segment, _) {
+  any cli.read<Options>(_, _, _, _, _) returned options {
+    segment.radius * options.min_segment <= 1 + 1e-12
+  }
+}
+
+claim never uses toeplitz.solve except [moments.feed_impedance]
 
 // Returns true if every frequency converged.
 fn run(options: Options) -> Bool {

@@ -10,6 +10,11 @@ pub type Limit = too_short | too_many
 
 // `min_radii` is the shortest segment that's allowed, as a multiple of the radius.
 pub fn limit(dipole: Dipole, min_radii: Positive, segments: Int) -> Limit? {
+  // The solver works with the radius in segments, and rounding doesn't let that get past the limit.
+  claim if result is none and segments >= 2 {
+    dipole.radius / (dipole.length / F64(segments)) * min_radii <= 1 + 1e-12
+  }
+
   if not (dipole.segment_length(segments) >= min_radii * dipole.radius) { return :too_short }
   if segments > max_segments { return :too_many }
   none

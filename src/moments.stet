@@ -11,7 +11,24 @@ import ./toeplitz
 pub fn feed_impedance(dipole: Dipole, segments: Int) -> Complex {
   require segments >= 2, segments % 2 == 0
 
+  // The wire is cut into just that many segments, and there's an unknown for each joint.
+  claim before Segment.mutual_impedances(segment, joints) {
+    joints + 1 == segments and is_cut_from(segment, dipole, segments)
+  }
+
+  claim before toeplitz.solve(first_row, _) {
+    last Segment.mutual_impedances returned couplings and identical(first_row, couplings)
+  }
+
   Complex { re: 1 } / currents(dipole, segments)[segments / 2 - 1]
+}
+
+// Says that `segment` is one of `count` equal parts of the wire. A Segment's radius is measured in
+// segments, and its phase in radians.
+pub spec fn is_cut_from(segment: Segment, dipole: Dipole, count: Int) -> Bool {
+  meters = dipole.length / F64(count)
+  identical(segment.radius, dipole.radius / meters)
+    and identical(segment.phase, tau * meters / (299.792458 / dipole.megahertz))
 }
 
 // Returns the current that one volt drives through each joint between segments, from end to end.
