@@ -8,8 +8,37 @@ pub const max_segments = 1 << 24
 // Why a count of segments can't be used.
 pub type Limit = too_short | too_many
 
+// The rules in a user's terms, for claims. Each is about cutting the wire into `count` segments.
+pub spec fn is_too_short(dipole: Dipole, min_radii: Positive, count: Int) -> Bool {
+  not (dipole.length / F64(count) >= min_radii * dipole.radius)
+}
+
+pub spec fn is_allowed(dipole: Dipole, min_radii: Positive, count: Int) -> Bool {
+  count <= 16_777_216 and not is_too_short(dipole, min_radii, count)
+}
+
+// Each segment is at most a quarter of a wavelength.
+pub spec fn follows_current(dipole: Dipole, count: Int) -> Bool {
+  dipole.length / F64(count) <= 299.792458 / dipole.megahertz / 4
+}
+
+// Each segment is at most two feed gaps.
+pub spec fn sees_gap(dipole: Dipole, count: Int) -> Bool {
+  dipole.length / F64(count) <= 2 * (min(dipole.length, 299.792458 / dipole.megahertz) / 50)
+}
+
+// Some power of two would do for a first round.
+pub spec fn can_be_solved(dipole: Dipole, min_radii: Positive) -> Bool {
+  any power in 1..=24 {
+    is_allowed(dipole, min_radii, 1 << power) and follows_current(dipole, 1 << power)
+  }
+}
+
 // `min_radii` is the shortest segment that's allowed, as a multiple of the radius.
 pub fn limit(dipole: Dipole, min_radii: Positive, segments: Int) -> Limit? {
+  claim (result is none) == is_allowed(dipole, min_radii, segments)
+  claim (result == :too_short) == is_too_short(dipole, min_radii, segments)
+
   // The solver works with the radius in segments, and rounding doesn't let that get past the limit.
   claim if result is none and segments >= 2 {
     dipole.radius / (dipole.length / F64(segments)) * min_radii <= 1 + 1e-12
@@ -29,16 +58,37 @@ pub fn limit(dipole: Dipole, min_radii: Positive, segments: Int) -> Limit? {
 // Segments longer than a quarter of a wavelength can't follow the current at all. If the wire
 // allows no others, this returns a count that `limit` refuses.
 pub fn first_count(dipole: Dipole, min_radii: Positive) -> Int {
+  claim terminates
   claim result >= 2 and result % 2 == 0
+  claim any power in 1..=25 { result == 1 << power }
+
+  // It's only refused if no other count would have done.
+  claim is_allowed(dipole, min_radii, result) == can_be_solved(dipole, min_radii)
+
+  // It's fine enough, unless no second round can follow, and it's no finer than it has to be.
+  claim if is_allowed(dipole, min_radii, result) {
+    follows_current(dipole, result)
+      and (sees_gap(dipole, result) or not is_allowed(dipole, min_radii, 2 * result))
+  }
+
+  claim result == 2 or not sees_gap(dipole, result / 2)
 
   var segments = 2
+  spec var power = 1
   while limit(dipole, min_radii, segments) is none {
+    invariant 1 <= power <= 25 and segments == 1 << power
+    invariant segments == 2 or not sees_gap(dipole, segments / 2)
+    invariant is_allowed(dipole, min_radii, segments)
+      or every coarser in 1..power { not follows_current(dipole, 1 << coarser) }
+    decreases 25 - power
+
     length = dipole.segment_length(segments)
     must_refine = length > dipole.wavelength() / 4
     should_refine =
       length > 2 * dipole.feed_gap() and limit(dipole, min_radii, 2 * segments) is none
     if not must_refine and not should_refine { break }
     segments *= 2
+    spec power += 1
   }
 
   segments
