@@ -40,11 +40,57 @@ pub fn refine<E>(dipole: Dipole, criteria: Criteria, on_round: fn(Rounds) fails 
   // Each round has twice the segments of the one before.
   claim if succeeds { doubles(result.rounds.segments) }
 
+  // It only says "too many" past 2^24 segments, and when their length isn't the reason.
+  claim if succeeds and result.verdict is :stopped(:too_many, refused) {
+    refused > 16_777_216
+      and not mesh.is_too_short(dipole, criteria.min_radii, refused)
+      and if result.rounds.segments.last() is some(last) { refused == 2 * last }
+  }
+
+  // It says "unphysical" exactly when the last round is, and no round follows such a one.
+  claim if succeeds {
+    (result.verdict is :unphysical)
+      == (result.rounds.impedances.last() is some(last) and not could_be_real(last))
+  }
+
+  // It stops as soon as there's a reason to.
+  claim if succeeds {
+    every i in 0..result.rounds.impedances.size - 1 {
+      goes_on_after(criteria.tolerance, result.rounds.impedances, i)
+    }
+  }
+
+  // There's no result only if there was no count to start from.
+  claim if succeeds {
+    result.rounds.impedances.is_empty() == not mesh.can_be_solved(dipole, criteria.min_radii)
+  }
+
+  // The first count that's solved, or else the one that's refused, is the mesh's.
+  claim if succeeds {
+    start = mesh.first_count(dipole, criteria.min_radii)
+    if result.rounds.segments.first() is some(first) {
+      first == start
+    } else {
+      result.verdict is :stopped(_, refused) and refused == start
+    }
+  }
+
+  // Segments that are too long to see the feed gap can agree on a wrong answer, so they get no say.
+  claim if succeeds and result.verdict is :converged {
+    mesh.sees_gap(dipole, result.rounds.segments[0])
+  }
+
   var rounds = Rounds {}, segments = mesh.first_count(dipole, criteria.min_radii)
   loop {
     invariant doubles(rounds.segments)
     invariant if rounds.segments.last() is some(last) { segments == 2 * last }
     invariant not last_three_agree(criteria.tolerance, rounds.impedances)
+    invariant rounds.segments.size == rounds.impedances.size
+    invariant (rounds.segments.first() else segments)
+      == mesh.first_count(dipole, criteria.min_radii)
+    invariant every i in 0..rounds.impedances.size {
+      goes_on_after(criteria.tolerance, rounds.impedances, i)
+    }
 
     if mesh.limit(dipole, criteria.min_radii, segments) is some(limit) {
       return Outcome { rounds, verdict: :stopped(limit, segments) }
@@ -65,6 +111,16 @@ pub fn refine<E>(dipole: Dipole, criteria: Criteria, on_round: fn(Rounds) fails 
 
 spec fn doubles(counts: [Int]) -> Bool {
   every i in 1..counts.size { counts[i] == 2 * counts[i - 1] }
+}
+
+spec fn could_be_real(impedance: Complex) -> Bool {
+  0 < impedance.re <= F64.max_value() and impedance.im.abs() <= F64.max_value()
+}
+
+spec fn goes_on_after(tolerance: Tolerance, impedances: [Complex], round: Int) -> Bool {
+  0 <= round < impedances.size
+    and could_be_real(impedances[round])
+    and not last_three_agree(tolerance, impedances[..round + 1])
 }
 
 // An antenna with no source of its own can only absorb power.
