@@ -26,6 +26,12 @@ pub fn refine<E>(dipole: Dipole, criteria: Criteria, on_round: fn(Rounds) fails 
     identical(solved, dipole) and dipole.length / F64(count) >= criteria.min_radii * dipole.radius
   } except [on_round]
 
+  // The rounds are the solver's own, in order, and no solve is left out.
+  claim if succeeds {
+    are_solves(dipole, result.rounds)
+      and moments.feed_impedance.calls.size == result.rounds.segments.size
+  } except [on_round]
+
   // Converged means that the last three rounds agree.
   claim if succeeds and result.verdict is not :unphysical {
     (result.verdict is :converged) == last_three_agree(criteria.tolerance, result.rounds.impedances)
@@ -85,7 +91,8 @@ pub fn refine<E>(dipole: Dipole, criteria: Criteria, on_round: fn(Rounds) fails 
     invariant doubles(rounds.segments)
     invariant if rounds.segments.last() is some(last) { segments == 2 * last }
     invariant not last_three_agree(criteria.tolerance, rounds.impedances)
-    invariant rounds.segments.size == rounds.impedances.size
+    invariant are_solves(dipole, rounds)
+    invariant moments.feed_impedance.calls.size == rounds.segments.size
     invariant (rounds.segments.first() else segments)
       == mesh.first_count(dipole, criteria.min_radii)
     invariant every i in 0..rounds.impedances.size {
@@ -106,6 +113,15 @@ pub fn refine<E>(dipole: Dipole, criteria: Criteria, on_round: fn(Rounds) fails 
     }
 
     segments *= 2
+  }
+}
+
+// Each round's impedance is what the solver gives for this wire and that round's count.
+pub spec fn are_solves(dipole: Dipole, rounds: Rounds) -> Bool {
+  rounds.segments.size == rounds.impedances.size and every i, count in rounds.segments {
+    count >= 2
+      and count % 2 == 0
+      and identical(rounds.impedances[i], moments.feed_impedance(dipole, count))
   }
 }
 
