@@ -57,11 +57,35 @@ claim before Segment.mutual_impedances(segment, _) {
 
 claim never uses toeplitz.solve except [moments.feed_impedance]
 
+// The wire that's solved is the command line's, at the frequency whose turn it is.
+claim before moments.feed_impedance(solved, _) {
+  any cli.read<Options>(_, _, _, _, _) returned options {
+    is_asked_for(options, refinement.refine.calls.size, solved)
+  }
+}
+
+// Each frequency is refined in its turn, with the command line's tolerance and limit.
+claim before refinement.refine(dipole, criteria, _) {
+  any cli.read<Options>(_, _, _, _, _) returned options {
+    is_asked_for(options, refinement.refine.calls.size, dipole)
+      and identical(criteria.tolerance, options.tolerance)
+      and criteria.min_radii == options.min_segment
+  }
+}
+
+spec fn is_asked_for(options: Options, index: Int, dipole: Dipole) -> Bool {
+  dipole.length == options.length
+    and dipole.radius == options.radius
+    and options.frequencies.get(index) == dipole.megahertz
+}
+
 // Returns true if every frequency converged.
 fn run(options: Options) -> Bool {
   criteria = Criteria { tolerance: options.tolerance, min_radii: options.min_segment }
   var all_converged = true
   for index, megahertz in options.frequencies {
+    invariant refinement.refine.calls.size == index
+
     if index > 0 { io.write_stdout("\n") }
     dipole = Dipole { length: options.length, radius: options.radius, megahertz }
     io.write_stdout(report.heading(dipole))
