@@ -73,10 +73,67 @@ claim before refinement.refine(dipole, criteria, _) {
   }
 }
 
+// Nothing else is printed but the help, and nothing is solved without being shown.
+claim never uses Stdout except [answer, print_blank_line, cli.read, cli.report]
+claim never uses moments.feed_impedance except [answer]
+
 spec fn is_asked_for(options: Options, index: Int, dipole: Dipole) -> Bool {
   dipole.length == options.length
     and dipole.radius == options.radius
     and options.frequencies.get(index) == dipole.megahertz
+}
+
+// Says that `text` is the row for the count and the impedance of the solve that just ended.
+spec fn shows_latest_solve(dipole: Dipole, text: [u8]) -> Bool {
+  last moments.feed_impedance(_, count) returned solved
+    and last report.row(dipole, count, solved, _) returned line
+    and text == line.bytes
+}
+
+// Prints one frequency's rounds and its answer. Returns true if that converged.
+fn answer(dipole: Dipole, criteria: Criteria) -> Bool {
+  // It prints the heading, then a row for each solve, and then the conclusion.
+  claim before io.write_stdout(text) {
+    written = io.write_stdout.calls.size
+    if written == 0 {
+      text == report.heading(dipole).bytes
+    } else if written == moments.feed_impedance.calls.size {
+      shows_latest_solve(dipole, text)
+    } else {
+      last refinement.refine returned outcome and text == report.conclusion(criteria, outcome).bytes
+    }
+  }
+
+  // Each round is printed before the next is solved, and nothing is left out at the end.
+  claim before moments.feed_impedance(_, _) {
+    io.write_stdout.calls.size == 1 + moments.feed_impedance.calls.size
+  }
+
+  claim never uses Stdout except [io.write_stdout]
+  claim if succeeds {
+    io.write_stdout.calls.size == 2 + moments.feed_impedance.calls.size
+      and io.write_stdout never failed
+  }
+
+  claim if succeeds {
+    refinement.refine.calls.size == 1
+      and last refinement.refine returned outcome
+      and result == (outcome.verdict is :converged)
+  }
+
+  io.write_stdout(report.heading(dipole))
+  outcome = refinement.refine(dipole, criteria, rounds => {
+    io.write_stdout(report.latest_round(dipole, rounds))
+  })
+
+  io.write_stdout(report.conclusion(criteria, outcome))
+  outcome.verdict is :converged
+}
+
+fn print_blank_line() {
+  claim if succeeds { io.printed() == "\n".bytes }
+
+  io.write_stdout("\n")
 }
 
 // Returns true if every frequency converged.
@@ -86,15 +143,9 @@ fn run(options: Options) -> Bool {
   for index, megahertz in options.frequencies {
     invariant refinement.refine.calls.size == index
 
-    if index > 0 { io.write_stdout("\n") }
+    if index > 0 { print_blank_line() }
     dipole = Dipole { length: options.length, radius: options.radius, megahertz }
-    io.write_stdout(report.heading(dipole))
-    outcome = refinement.refine(dipole, criteria, rounds => {
-      io.write_stdout(report.latest_round(dipole, rounds))
-    })
-
-    io.write_stdout(report.conclusion(criteria, outcome))
-    if outcome.verdict is not :converged { all_converged = false }
+    if not answer(dipole, criteria) { all_converged = false }
   }
 
   all_converged

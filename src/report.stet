@@ -17,15 +17,18 @@ pub fn heading(dipole: Dipole) -> Text {
 
 pub fn latest_round(dipole: Dipole, rounds: Rounds) -> Text {
   latest = rounds.segments.size - 1
-  (segments, impedance) = (rounds.segments[latest], rounds.impedances[latest])
+  row(dipole, rounds.segments[latest], rounds.impedances[latest], rounds.impedances.get(latest - 1))
+}
+
+fn row(dipole: Dipole, segments: Int, impedance: Complex, previous: Complex?) -> Text {
   var cells: List<Text> = [
     "{segments}",
     rough(dipole.segment_length(segments) / dipole.radius),
     precise(impedance.re),
     precise(impedance.im),
   ]
-  if latest > 0 {
-    change = impedance - rounds.impedances[latest - 1]
+  if previous is some(earlier) {
+    change = impedance - earlier
     cells += [rough(change.re), rough(change.im)]
   }
 
@@ -34,6 +37,16 @@ pub fn latest_round(dipole: Dipole, rounds: Rounds) -> Text {
 
 // Gives the last result with its label, and then why refining stopped.
 pub fn conclusion(criteria: Criteria, outcome: Outcome) -> Text {
+  claim result.starts_with("converged: ") == (outcome.verdict is :converged)
+  claim result.starts_with("unconverged: ") == (outcome.verdict is not :converged)
+
+  // The label is followed by the last round's impedance, if there is one, and then by the reason.
+  claim if outcome.rounds.impedances.last() is some(last) {
+    result == "{label(outcome.verdict)}: Z = {ohms(last)}\n  {reason(criteria, outcome)}\n"
+  } else {
+    result == "{label(outcome.verdict)}: no result\n  {reason(criteria, outcome)}\n"
+  }
+
   answer = if outcome.rounds.impedances.last() is some(last) {
     "Z = {ohms(last)}"
   } else {
@@ -48,6 +61,11 @@ fn label(verdict: Verdict) -> Str {
 }
 
 fn reason(criteria: Criteria, outcome: Outcome) -> Text {
+  // If the limit on a segment's length came first, it says so.
+  claim if outcome.verdict is :stopped(:too_short, _) {
+    result.contains("which would be shorter than the limit of ")
+  }
+
   match outcome.verdict {
     :converged =>
       "R and X both stayed within {criteria.tolerance} over the last {rounds_to_agree} rounds."
