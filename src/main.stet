@@ -92,6 +92,10 @@ spec fn shows_latest_solve(dipole: Dipole, text: [u8]) -> Bool {
 
 // Prints one frequency's rounds and its answer. Returns true if that converged.
 fn answer(dipole: Dipole, criteria: Criteria) -> Bool {
+  claim before refinement.refine(refined, applied, _) {
+    identical(refined, dipole) and identical(applied, criteria)
+  }
+
   // It prints the heading, then a row for each solve, and then the conclusion.
   claim before io.write_stdout(text) {
     written = io.write_stdout.calls.size
@@ -136,12 +140,18 @@ fn print_blank_line() {
   io.write_stdout("\n")
 }
 
+spec fn have_all_converged() -> Bool {
+  every refinement.refine(_, _, _) returned outcome { outcome.verdict is :converged }
+}
+
 // Returns true if every frequency converged.
 fn run(options: Options) -> Bool {
   criteria = Criteria { tolerance: options.tolerance, min_radii: options.min_segment }
   var all_converged = true
   for index, megahertz in options.frequencies {
-    invariant refinement.refine.calls.size == index
+    invariant refinement.refine.calls.size == index and answer.calls.size == index
+    invariant all_converged == have_all_converged()
+    invariant io.write_stdout never failed
 
     if index > 0 { print_blank_line() }
     dipole = Dipole { length: options.length, radius: options.radius, megahertz }
@@ -152,6 +162,17 @@ fn run(options: Options) -> Bool {
 }
 
 fn main() -> u8 {
+  // Unless output was lost, every frequency is answered, and the code says whether all converged.
+  claim every cli.read<Options>(_, _, _, _, _) returned options {
+    if io.write_stdout never failed {
+      answer.calls.size == options.frequencies.size
+        and refinement.refine.calls.size == options.frequencies.size
+        and result == if have_all_converged() { 0 } else { 1 }
+    } else {
+      result == 3 or result == 141
+    }
+  }
+
   options = cli.read<Options>("dipole") catch e { return cli.report(e) }
   all_converged = run(options) catch e {
     return if e.reason is :closed { 141 } else { io.report(3, "dipole: output was lost: {e}") }
