@@ -87,3 +87,28 @@ pub proof fn reactance_hides_nothing(
   require second.re >= 1.2 * latest.re or second.re <= 0.8 * latest.re
   claim not Tolerance.percent(percent).has_settled([first, second, latest])
 }
+
+// A reactance near zero doesn't pass for free. It fails if it moved by a fifth of the resistance,
+// in either of the last two rounds.
+pub proof fn small_reactance_has_to_settle(
+  percent: Positive,
+  first: Complex,
+  second: Complex,
+  latest: Complex,
+) {
+  require percent <= 10, 1e-30 <= latest.re <= 1e30, latest.im.abs() <= latest.re
+  require (latest.im - first.im).abs() >= latest.re / 5
+    or (latest.im - second.im).abs() >= latest.re / 5
+  claim not Tolerance.percent(percent).has_settled([first, second, latest])
+}
+
+// Nor does it hold up an answer whose resistance is steady, even if it's zero or changes sign.
+pub proof fn small_reactance_can_settle(percent: Positive, resistance: F64, reactances: [F64; 3]) {
+  require percent >= 0.01, 1e-30 <= resistance <= 1e30
+  require every reactance in reactances { reactance.abs() <= resistance * 4e-5 }
+  claim Tolerance.percent(percent).has_settled([
+    Complex { re: resistance, im: reactances[0] },
+    Complex { re: resistance, im: reactances[1] },
+    Complex { re: resistance, im: reactances[2] },
+  ])
+}
