@@ -75,3 +75,16 @@ test "a converged answer for tubing is within its tolerance of another solver's"
   expect (answer.re - expected.re).abs() <= percent / 100 * expected.re
   expect (answer.im - expected.im).abs() <= percent / 100 * max(expected.im.abs(), expected.re)
 }
+
+// Any numbers that the command line accepts may come, however absurd. The limit is raised where it
+// would allow more than 128 segments, only to keep the test quick.
+test "refining ends without a crash, and never converges on nonsense" (
+  dipole: Dipole,
+  criteria: Criteria,
+) {
+  min_radii = Positive.of(max(criteria.min_radii, dipole.length / dipole.radius / 128)) else return
+  outcome = refine_quietly(dipole, Criteria { ..criteria, min_radii })
+  if outcome.verdict is :converged {
+    expect outcome.rounds.impedances.all(z => z.re > 0 and z.abs().is_finite())
+  }
+}
