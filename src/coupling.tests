@@ -1,5 +1,6 @@
-import math { pi }
+import math { pi, tau }
 import ./complex { Complex }
+import ./hallen
 
 expect arithmetic_geometric_mean(24, 6).is_near(13.458171481725615, 1e-14)
 expect excess_over_sine(1).is_near(1 - 1.0.sin(), 1e-16)
@@ -18,6 +19,18 @@ test "the kernel is the mean around the tube" {
   // The smooth part is about -phase² R / 2, and R's root mean square is within 0.15 radii of its
   // mean.
   expect (segment.kernel(distance) - mean).abs() < segment.phase.powi(2) / 2 * 0.15 * segment.radius
+}
+
+// An error in the nearest couplings fades as the segments shrink, so a comparison of fine solves
+// misses it. Segments this small a part of a wavelength have straight shapes, like the other
+// solver's.
+test "stubby segments have the other solver's potentials" {
+  (step, radii_each, offset) = (1e-5, each(0.5, 2.0, 4.0, 16.0, 60.0), each(0, 1, 2, 3, 10, 100))
+  (peak, radius) = (F64(offset) * step, step / radii_each)
+  expected = hallen.ramp_potentials(peak - step, peak, radius, 512).1
+    + hallen.ramp_potentials(peak, peak + step, radius, 512).0
+  potential = Segment { phase: tau * step, radius: 1 / radii_each }.potential(offset)
+  expect (potential.re / expected.re).is_near(1, 1e-7)
 }
 
 // With quarter-wave segments, each shape is the current of an ideal half-wave dipole. The expected

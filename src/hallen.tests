@@ -90,13 +90,18 @@ pub fn tube_impedance(length: F64, radius: F64, gap: F64) -> Complex {
 // Returns the potentials, on the tube's surface at 0, of two currents on the part from `low` to
 // `high`: one that falls from 1 to 0, and one that rises. Each is a mean over filaments around the
 // tube, which crowd toward the nearest one.
-fn ramp_potentials(low: F64, high: F64, radius: F64) -> (Complex, Complex) {
+pub fn ramp_potentials(
+  low: F64,
+  high: F64,
+  radius: F64,
+  filaments: Int = 16,
+) -> (Complex, Complex) {
   width = high - low
   var whole = Complex {}, rising = Complex {}
-  for filament in 0..16 {
-    even = pi * (F64(filament) + 0.5) / 16
+  for filament in 0..filaments {
+    even = pi * (F64(filament) + 0.5) / F64(filaments)
     chord = 2 * radius * ((even - even.sin()) / 2).sin()
-    share = (1 - even.cos()) / 16
+    share = (1 - even.cos()) / F64(filaments)
 
     // 1 / R has a closed form, and two Gauss points are enough for the rest.
     static_part = (high / chord).asinh() - (low / chord).asinh()
