@@ -1,6 +1,7 @@
 # Notes
 
 ## Open questions
+- May a large resistance widen a percentage tolerance on X, when X isn't near zero? Today it does, since X's share is of the larger of |X| and R, and that sits badly with "a large one never hides a change in the other" in rule 2. `-l 1 -r 0.0005 265` converges at 2% with R = 2162, though X has just moved by 38 of its 801 ohms, or 4.8%. Rule 3 needs some floor under X's allowance. A lower one, such as a tenth of R, would hide less, and would leave more resonant wires unconverged. A tolerance in ohms isn't affected.
 - SPEC.md doesn't say what the tolerance is a share of, or how many rounds have to agree. We take a percentage or ohms, and ask for three rounds, since two can agree by chance. README.md has the rule.
 - SPEC.md doesn't say what to print when even the first round's segments would be too short. We solve nothing, and print "unconverged: no result" with the reason.
 - Should the user be able to set the feed gap? SPEC.md leaves the feed model to us, so it's fixed, but high impedances depend on it.

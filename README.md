@@ -23,6 +23,7 @@ Build it with `stet release -o out/dipole`. Lengths are in meters, and frequenci
 - `--tolerance` is a percentage (2% by default) or a number of ohms. An answer has converged when the
   two rounds before it are both within the tolerance of it, in resistance R and in reactance X. A
   percentage is of R for R, and of the larger of |X| and R for X, so it still works at resonance.
+  Where R is the larger, X may move by more than that percentage of itself. Give ohms if that matters.
 - `--min-segment` is the shortest segment that may be solved, as a multiple of the radius (2 by default).
 - The exit code is 0 if every frequency converged, 1 if any didn't, 2 for a bad command line, and 3 if
   output was lost.
@@ -40,20 +41,46 @@ The tolerance bounds the change between rounds, and not the error. In a trial of
 answers, with tolerances from 10% to 0.1%, all but 13 were within their tolerance of a solve with 16,384
 segments. The worst was off by 1.9 times its tolerance of 0.1%.
 
+Tubing meets the limit early, so its last result can be well off. At the default limit, on dipoles of
+0.05 to 1.5 wavelengths, the tests find it within 6.5% of an independent solver's for a length of 100
+radii, 3.5% for 400 and 1% for 2,000.
+
 ## What's proved, and what's tested
-Proved, in the program's floating-point arithmetic:
-- The solver is never given segments shorter than the command line's multiple of the radius.
-- Refining ends as converged only if R and X both meet the tolerance over the last three rounds. If it
-  ends at a limit, they don't.
-- With a tolerance of up to 10%, no reactance lets a resistance pass that just changed by a fifth (for
-  R from 1e-30 to 1e30 ohms).
-- Each recorded round has twice the segments of the one before. If refining stops because of their
-  length, the count that it refused really was too short, and was twice the last round's.
+Proved, in the program's floating-point arithmetic, of the values that were read from the command line:
+- **What's solved.** Each frequency is refined once, in order, with your length, radius, tolerance and
+  limit.
+- **The limit.** The solver is never given segments shorter than your multiple of the radius, and the
+  segments that it then cuts are just those. No other code solves a system.
+- **The rounds.** Those that are judged are the solver's own results, all of them and in order. Each has
+  twice the segments of the one before, and its row is printed before the next is solved.
+- **Converged** means that R and X both met the tolerance over the last three rounds, that every round was
+  finite with a positive resistance, and that none had segments over two feed gaps long. Refining stops
+  at the first round for which that's so.
+- **Unconverged** has one of three reasons, and each is only given when it's true: the next round's
+  segments would be too short, there would be more than 2^24 of them, or the last result is one that no
+  antenna could have. There's no result only if no power of two up to 2^24 gives segments that are
+  within your limit and at most a quarter of a wavelength.
+- **The answer.** Its label is "converged" exactly when refining converged, and its impedance is the last
+  round's. If segments would have been too short, it says so.
+- **The exit code** is 0 if every frequency converged, 1 if any didn't, and 3 or 141 if output was lost.
+- **Reactance.** With a tolerance of up to 10%, no reactance lets a resistance pass that just changed by a
+  fifth, and a reactance that's no larger than R can't pass if it changed by a fifth of R. With a
+  tolerance of 0.01% or more, one that stays within 0.004% of R never holds up a steady resistance.
+  These are for R from 1e-30 to 1e30 ohms.
+
+The proofs don't say that the solver's numbers are right, or that a run ends without a crash. They follow
+a count and an impedance as far as the functions that turn them into text.
 
 Only tested:
-- The impedances. They're compared with the textbook's half-wave and short dipoles, with a second
-  solver that uses Hallén's equation, with the power in the far field, and with far finer solves.
-- That the rounds which are recorded and printed are the solver's, and the labels and exit codes.
+- The impedances. They're compared with the textbook's half-wave and short dipoles, and with far finer
+  solves. For very thin wires and for tubing of 100 to 2,000 radii, they're also compared with the power
+  in the far field, and with solvers that use Hallén's equation. For tubing, the value that the rounds
+  approach agrees within 0.1%. Those solvers were written for this project and have the same feed gap,
+  and no outside program or measurement was used.
+- Reading the command line, and refusing a bad one.
+- The text: the heading, the warning, each row's digits and columns, and the rest of each reason. The
+  rows and the answer are read back, and compared with a plain model of refining on generated wires.
+- That extreme inputs don't crash the solver.
 
 Checked on every run: the ranges of the inputs, and that each round's result is finite and has a positive
 resistance.

@@ -39,7 +39,7 @@ claim before moments.feed_impedance(solved, count) {
   }
 }
 
-// So do the segments that the solver then cuts, which is the only way to set up or solve a system.
+// So do the segments that the solver then cuts.
 claim before Segment.mutual_impedances(segment, joints) {
   any cli.read<Options>(_, _, _, _, _) returned options {
     meters = options.length / F64(joints + 1)
@@ -55,6 +55,7 @@ claim before Segment.mutual_impedances(segment, _) {
   }
 }
 
+// There's no other way to solve a system.
 claim never uses toeplitz.solve except [moments.feed_impedance]
 
 // The wire that's solved is the command line's, at the frequency whose turn it is.
@@ -73,7 +74,7 @@ claim before refinement.refine(dipole, criteria, _) {
   }
 }
 
-// Nothing else is printed but the help, and nothing is solved without being shown.
+// Nothing else is printed but the help and blank lines, and nothing is solved without being shown.
 claim never uses Stdout except [answer, print_blank_line, cli.read, cli.report]
 claim never uses moments.feed_impedance except [answer]
 
