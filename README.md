@@ -41,9 +41,9 @@ The tolerance bounds the change between rounds, and not the error. In a trial of
 answers, with tolerances from 10% to 0.1%, all but 13 were within their tolerance of a solve with 16,384
 segments. The worst was off by 1.9 times its tolerance of 0.1%.
 
-Tubing meets the limit early, so its last result can be well off. At the default limit, on dipoles of
-0.05 to 1.5 wavelengths, the tests find it within 6.5% of an independent solver's for a length of 100
-radii, 3.5% for 400 and 1% for 2,000.
+Tubing meets the limit early, so its last result can be well off. At the default limit, on seven dipoles
+from 0.05 to 1.5 wavelengths, the tests find it within 6.5% of an independent solver's for a length of
+100 radii, 3.5% for 400 and 1% for 2,000. Those percentages are reckoned as a tolerance's are.
 
 ## What's proved, and what's tested
 Proved, in the program's floating-point arithmetic, of the values that were read from the command line:
