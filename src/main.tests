@@ -53,6 +53,15 @@ test "the user's tolerance and limit decide where refining stops" with scenarios
   })
 }
 
+test "a large resistance doesn't excuse a reactance that's still moving" with scenarios {
+  // At 128 segments, R has moved by 1.4% of its 2162 ohms, and X by 4.8% of its 801.
+  with_tool(() => {
+    result = run_command("-l 1 -r 0.0005 -m 10 265")
+    expect result.stdout.contains("\nunconverged: Z = 2162.14 + j800.950 ohm\n")
+    expect result.exit_code == 1
+  })
+}
+
 test "a wire that can't be solved says why, and claims no answer" with scenarios {
   (arguments, ending) = each(
     (
