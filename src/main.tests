@@ -62,6 +62,36 @@ test "a large resistance doesn't excuse a reactance that's still moving" with sc
   })
 }
 
+fn read_row(line: Str) -> Complex {
+  cells = line.words().map(word => word.to_float() else panic("a row has only numbers: {line}"))
+  Complex { re: cells[2], im: cells[3] }
+}
+
+// This knows nothing of the rule for settling. It reads the output as a user would.
+test "what a converged answer says of its rounds is true of the rows above it" with scenarios {
+  (radius, percent) = each(("0.001", 5.0), ("0.0005", 2.0), ("0.0005", 10.0))
+  with_tool(() => {
+    var converged = 0
+    for megahertz in 20..=460 by 5 {
+      result = run_command("-l 1 -r {radius} -t {percent}% {megahertz}")
+      if result.exit_code != 0 { continue }
+      converged += 1
+      lines = result.stdout.lines()
+      (rows, reason) = (lines[..lines.size - 2].last_items(3).map(read_row), lines[lines.size - 1])
+      expect reason.contains("R and X both stayed within {percent}% ")
+      whole = if reason.contains("% of R ") { rows[2].re } else { rows[2].im.abs() }
+
+      // The rows are rounded to six digits, which is worth 0.001%.
+      for row in rows {
+        expect (row.re - rows[2].re).abs() <= (percent + 0.001) / 100 * rows[2].re
+        expect (row.im - rows[2].im).abs() <= (percent + 0.001) / 100 * whole
+      }
+    }
+
+    expect converged >= 70
+  })
+}
+
 test "a wire that can't be solved says why, and claims no answer" with scenarios {
   (arguments, ending) = each(
     (

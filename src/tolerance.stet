@@ -88,6 +88,19 @@ pub proof fn reactance_hides_nothing(
   claim not Tolerance.percent(percent).has_settled([first, second, latest])
 }
 
+// Nor does a large resistance excuse a reactance that's still moving, unless that's near zero.
+pub proof fn resistance_hides_nothing(
+  percent: Positive,
+  first: Complex,
+  second: Complex,
+  latest: Complex,
+) {
+  require percent <= 10, 1e-30 <= latest.re <= 1e30, latest.re / 10 < latest.im.abs() <= 1e30
+  require (latest.im - first.im).abs() >= latest.im.abs() / 5
+    or (latest.im - second.im).abs() >= latest.im.abs() / 5
+  claim not Tolerance.percent(percent).has_settled([first, second, latest])
+}
+
 // A reactance near zero doesn't pass for free. It fails if it moved by a fifth of the resistance,
 // in either of the last two rounds.
 pub proof fn small_reactance_has_to_settle(
