@@ -1,14 +1,14 @@
 # Notes
 
 ## Open questions
-- May a large resistance widen a percentage tolerance on X, when X isn't near zero? Today it does, since X's share is of the larger of |X| and R, and that sits badly with "a large one never hides a change in the other" in rule 2. `-l 1 -r 0.0005 265` converges at 2% with R = 2162, though X has just moved by 38 of its 801 ohms, or 4.8%. Rule 3 needs some floor under X's allowance. A lower one, such as a tenth of R, would hide less, and would leave more resonant wires unconverged. A tolerance in ohms isn't affected.
+- When is a reactance near zero, and how closely must it then settle? SPEC.md doesn't say. We take up to a tenth of R, and hold it to the percentage of R. That makes a step: at 2%, `-l 1 -r 0.001` converges at 144 MHz, where X is 4 ohms, but not from 145 to 151, where X is 12 to 55 and still moves by over 2% of itself. And under a large R, "near zero" is wide: `-l 1 -r 0.0005 273` converges with X = 245 of R = 2538, after X moved by 21 ohms. Holding X to a percentage of the larger of |X| and R / 10 would mend both, but about a third fewer wires near resonance would converge at 2%. A tolerance in ohms isn't affected.
 - SPEC.md doesn't say what the tolerance is a share of, or how many rounds have to agree. We take a percentage or ohms, and ask for three rounds, since two can agree by chance. README.md has the rule.
 - SPEC.md doesn't say what to print when even the first round's segments would be too short. We solve nothing, and print "unconverged: no result" with the reason.
 - Should the user be able to set the feed gap? SPEC.md leaves the feed model to us, so it's fixed, but high impedances depend on it.
 
 ## What must always hold
 1. The impedance is that of the antenna I described: it agrees with theory, and the power that goes in is the power that's radiated.
-2. Nothing is called converged unless resistance and reactance have each settled within my tolerance. A large one never hides a change in the other.
+2. Nothing is called converged unless resistance and reactance have each settled within my tolerance. A large one never hides a change in the other. Only a reactance near zero is measured against the resistance, and then I'm told so.
 3. A reactance near zero neither passes for free nor keeps a settled answer from converging.
 4. Nothing is ever solved with segments shorter than my multiple of the radius.
 5. If that limit comes first, I'm told so, and the last result is labeled unconverged.

@@ -6,14 +6,14 @@ short, and prints every round.
 
 Build it with `stet release -o out/dipole`. Lengths are in meters, and frequencies in megahertz.
 
-    $ out/dipole --length 10.3 --radius 0.001 14.2
-    14.2 MHz: 0.4879 wavelengths long, with a 0.206 m feed gap
+    $ out/dipole --length 10.3 --radius 0.001 14.1
+    14.1 MHz: 0.4844 wavelengths long, with a 0.206 m feed gap
         segments   radii each      R (ohm)      X (ohm)  change in R  change in X
-              32        321.9      73.1967      7.51690
-              64        160.9      73.2734      7.90033      0.07667       0.3834
-             128        80.47      73.3143      8.16561      0.04085       0.2653
-    converged: Z = 73.3143 + j8.16561 ohm
-      R and X both stayed within 2% over the last 3 rounds.
+              32        321.9      71.6041     -2.95222
+              64        160.9      71.6804     -2.57188      0.07631       0.3803
+             128        80.47      71.7243     -2.30915      0.04385       0.2627
+    converged: Z = 71.7243 - j2.30915 ohm
+      R and X both stayed within 2% of R over the last 3 rounds, with X near zero.
 
     $ out/dipole --length 1 --radius 0.001 --tolerance 0.5ohm --min-segment 8 144 146 148 | grep -A1 converged
     unconverged: Z = 72.7082 + j3.48189 ohm
@@ -22,8 +22,9 @@ Build it with `stet release -o out/dipole`. Lengths are in meters, and frequenci
 
 - `--tolerance` is a percentage (2% by default) or a number of ohms. An answer has converged when the
   two rounds before it are both within the tolerance of it, in resistance R and in reactance X. A
-  percentage is of R for R, and of the larger of |X| and R for X, so it still works at resonance.
-  Where R is the larger, X may move by more than that percentage of itself. Give ohms if that matters.
+  percentage is of R for R, and of |X| for X. Nothing could meet that at resonance, so if X is near zero,
+  meaning at most a tenth of R, its percentage is of R too, and the answer says so. Just outside that
+  band a percentage is hard to meet, so give ohms for a sweep through resonance.
 - `--min-segment` is the shortest segment that may be solved, as a multiple of the radius (2 by default).
 - The exit code is 0 if every frequency converged, 1 if any didn't, 2 for a bad command line, and 3 if
   output was lost.
@@ -37,13 +38,14 @@ kernel is that of a tube, and is integrated by Gauss-Legendre rules. The source 
 across a gap of 2% of the length or of the wavelength, whichever is shorter. Where the impedance is
 high, as on a full-wave dipole, it depends on that gap, and a real feed's may differ.
 
-The tolerance bounds the change between rounds, and not the error. In a trial of 2,288 converged
-answers, with tolerances from 10% to 0.1%, all but 13 were within their tolerance of a solve with 16,384
-segments. The worst was off by 1.9 times its tolerance of 0.1%.
+The tolerance bounds the change between rounds, and not the error. In a trial of 2,000 dipoles from 0.02
+to 12 wavelengths, every answer that converged at 10%, 5% or 2% was within that tolerance of the value
+that the rounds approach. At 1% or 0.5%, 12 of 2,610 weren't, and at 0.1%, 120 of 870. The worst was off
+by 2.6 times its tolerance.
 
 Tubing meets the limit early, so its last result can be well off. At the default limit, on seven dipoles
 from 0.05 to 1.5 wavelengths, the tests find it within 6.5% of an independent solver's for a length of
-100 radii, 3.5% for 400 and 1% for 2,000. Those percentages are reckoned as a tolerance's are.
+100 radii, 3.5% for 400 and 1% for 2,000. For X, those are shares of the larger of |X| and R.
 
 ## What's proved, and what's tested
 Proved, in the program's floating-point arithmetic, of the values that were read from the command line:
@@ -64,9 +66,9 @@ Proved, in the program's floating-point arithmetic, of the values that were read
   round's. If segments would have been too short, it says so.
 - **The exit code** is 0 if every frequency converged, 1 if any didn't, and 3 or 141 if output was lost.
 - **Reactance.** With a tolerance of up to 10%, no reactance lets a resistance pass that just changed by a
-  fifth, and a reactance that's no larger than R can't pass if it changed by a fifth of R. With a
-  tolerance of 0.01% or more, one that stays within 0.004% of R never holds up a steady resistance.
-  These are for R from 1e-30 to 1e30 ohms.
+  fifth. Nor can a reactance pass that changed by a fifth of itself, or by a fifth of R if it's near zero.
+  With a tolerance of 0.01% or more, one that stays within 0.004% of R never holds up a steady resistance.
+  These are for R from 1e-30 to 1e30 ohms, and X up to 1e30.
 
 The proofs don't say that the solver's numbers are right, or that a run ends without a crash. They follow
 a count and an impedance as far as the functions that turn them into text.

@@ -13,7 +13,11 @@ test "a thin wire prints each round, and converges" with scenarios {
               32        321.9      73.1967      7.51690
               64        160.9      73.2734      7.90033      0.07667       0.3834
              128        80.47      73.3143      8.16561      0.04085       0.2653
-    converged: Z = 73.3143 + j8.16561 ohm
+             256        40.23      73.3407      8.34149      0.02642       0.1759
+             512        20.12      73.3591      8.46318      0.01846       0.1217
+            1024        10.06      73.3726      8.55170       0.0135      0.08852
+            2048        5.029      73.3828      8.61824      0.01018      0.06654
+    converged: Z = 73.3828 + j8.61824 ohm
       R and X both stayed within 2% over the last 3 rounds.
 
     """
@@ -42,7 +46,8 @@ test "the user's tolerance and limit decide where refining stops" with scenarios
     ("-t 0.3ohm", 0, "512", "within 0.3ohm over the last 3 rounds.\n"),
     ("-t 0.3ohm -m 20", 0, "512", "within 0.3ohm over the last 3 rounds.\n"),
     ("-t 0.3ohm -m 21", 1, "256", "shorter than the limit of 21 radii.\n"),
-    ("-t 0.25%", 0, "2048", "within 0.25% over the last 3 rounds.\n"),
+    ("-t 0.25%", 1, "4096", "shorter than the limit of 2 radii.\n"),
+    ("-t 5%", 0, "512", "within 5% over the last 3 rounds.\n"),
   )
   with_tool(() => {
     result = run_command("-l 10.3 -r 0.001 14.2 {options}")
@@ -50,6 +55,17 @@ test "the user's tolerance and limit decide where refining stops" with scenarios
     expect result.exit_code == exit_code
     expect lines[lines.size - 3].words().first() == last_count
     expect result.stdout.ends_with(ending)
+  })
+}
+
+test "the answer says when a percentage for X was of R" with scenarios {
+  (tolerance, reason) = each(
+    ("0.25%", "within 0.25% of R over the last 3 rounds, with X near zero.\n"),
+    ("0.3ohm", "within 0.3ohm over the last 3 rounds.\n"),
+  )
+  with_tool(() => {
+    result = run_command("-l 10.3 -r 0.001 -t {tolerance} 14.1")
+    expect result.exit_code == 0 and result.stdout.ends_with(reason)
   })
 }
 
@@ -184,7 +200,11 @@ fn Request.accepts(self, earlier: Complex, latest: Complex) -> Bool {
   (ohms_in_r, ohms_in_x) = if @is_in_ohms {
     (amount, amount)
   } else {
-    (amount / 100 * latest.re, amount / 100 * max(latest.im.abs(), latest.re))
+    is_near_zero = 10 * latest.im.abs() <= latest.re
+    (
+      amount / 100 * latest.re,
+      amount / 100 * if is_near_zero { latest.re } else { latest.im.abs() },
+    )
   }
 
   (latest.re - earlier.re).abs() <= ohms_in_r and (latest.im - earlier.im).abs() <= ohms_in_x

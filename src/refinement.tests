@@ -1,3 +1,4 @@
+import ./complex { Complex }
 import ./dipole { Dipole }
 import ./hallen
 import ./moments
@@ -50,6 +51,11 @@ test "a result that no antenna could have isn't converged" {
   expect outcome.verdict == :unphysical
 }
 
+// What a percentage of X is a percentage of.
+fn reactance_scale(impedance: Complex) -> F64 {
+  if impedance.im.abs() <= impedance.re / 10 { impedance.re } else { impedance.im.abs() }
+}
+
 // This is the harm that the rule for settling is meant to prevent.
 test "a converged answer is within its tolerance of one with far more segments" {
   length = each(0.01, 0.3, 0.48, 0.5, 0.9, 1.0, 1.5)
@@ -60,7 +66,7 @@ test "a converged answer is within its tolerance of one with far more segments" 
     expect outcome.verdict == :converged
     answer = outcome.rounds.impedances.last() else panic("a converged answer has rounds")
     expect (answer.re - finest.re).abs() <= percent / 100 * finest.re
-    expect (answer.im - finest.im).abs() <= percent / 100 * max(finest.im.abs(), finest.re)
+    expect (answer.im - finest.im).abs() <= percent / 100 * reactance_scale(finest)
   }
 }
 
@@ -68,12 +74,21 @@ test "a converged answer for tubing is within its tolerance of another solver's"
   length = each(0.05, 0.3, 0.47, 0.5, 0.75, 1.0)
   (radii, percent) = each((300.0, 10.0), (600.0, 5.0), (2000.0, 2.0))
   dipole = in_wavelengths(length, length / radii)
-  outcome = refine_quietly(dipole, Criteria { ..usual, tolerance: :percent(percent) })
+
+  // These reactances are small but not near zero, and settle later than the usual limit allows.
+  is_slow = length == 0.47 and radii > 300
+  criteria = Criteria { ..usual, tolerance: :percent(percent) }
+  if is_slow {
+    expect refine_quietly(dipole, criteria).verdict is :stopped(:too_short, _)
+  }
+
+  outcome =
+    refine_quietly(dipole, Criteria { ..criteria, min_radii: if is_slow { 0.25 } else { 2 } })
   expect outcome.verdict == :converged
   answer = outcome.rounds.impedances.last() else panic("a converged answer has rounds")
   expected = hallen.tube_impedance(length, dipole.radius, length / 50)
   expect (answer.re - expected.re).abs() <= percent / 100 * expected.re
-  expect (answer.im - expected.im).abs() <= percent / 100 * max(expected.im.abs(), expected.re)
+  expect (answer.im - expected.im).abs() <= percent / 100 * reactance_scale(expected)
 }
 
 // Any numbers that the command line accepts may come, however absurd. The limit is raised where it

@@ -3,7 +3,7 @@ import printf
 import ./complex { Complex }
 import ./dipole { Dipole }
 import ./refinement { Criteria, Outcome, Rounds, Verdict }
-import ./tolerance { rounds_to_agree }
+import ./tolerance { Tolerance, is_reactance_near_zero, rounds_to_agree }
 
 const thick_wire_warning =
   "warning: the radius is over 2% of the length or the wavelength, so this isn't a thin wire.\n"
@@ -68,7 +68,7 @@ fn reason(criteria: Criteria, outcome: Outcome) -> Text {
 
   match outcome.verdict {
     :converged =>
-      "R and X both stayed within {criteria.tolerance} over the last {rounds_to_agree} rounds."
+      agreement(criteria.tolerance, outcome.rounds.impedances.last() else panic("it has rounds"))
     :stopped(limit, refused) => {
       needs = if outcome.rounds.segments.is_empty() {
         "The first round needs at least {refused} segments"
@@ -83,6 +83,15 @@ fn reason(criteria: Criteria, outcome: Outcome) -> Text {
       }
     }
     :unphysical => "No antenna has that impedance, so the thin-wire model has failed for this wire."
+  }
+}
+
+fn agreement(tolerance: Tolerance, latest: Complex) -> Text {
+  span = "over the last {rounds_to_agree} rounds"
+  if tolerance is :percent(_) and is_reactance_near_zero(latest) {
+    "R and X both stayed within {tolerance} of R {span}, with X near zero."
+  } else {
+    "R and X both stayed within {tolerance} {span}."
   }
 }
 

@@ -28,6 +28,11 @@ pub Tolerance is FromText {
 
 fn read_positive(text: Str) -> Positive? { Positive.of(try text.to_float()) }
 
+// The current is within about 6 degrees of the voltage.
+pub fn is_reactance_near_zero(impedance: Complex) -> Bool {
+  impedance.im.abs() <= impedance.re / 10
+}
+
 // Returns how far each part may be from `latest`, in ohms.
 //
 // A share of a reactance near zero is a bound that nothing could meet, so there it's a share of the
@@ -38,7 +43,7 @@ fn Tolerance.allowance(self, latest: Complex) -> Complex {
     :ohms(amount) => Complex { re: amount, im: amount }
     :percent(amount) => Complex {
       re: amount / 100 * latest.re,
-      im: amount / 100 * max(latest.im.abs(), latest.re),
+      im: amount / 100 * if is_reactance_near_zero(latest) { latest.re } else { latest.im.abs() },
     }
   }
 }
@@ -50,7 +55,11 @@ pub spec fn is_within(tolerance: Tolerance, earlier: Complex, latest: Complex) -
   match tolerance {
     :ohms(ohms) => resistance_change <= ohms and reactance_change <= ohms
     :percent(percent) => resistance_change <= percent / 100 * latest.re
-      and reactance_change <= percent / 100 * max(latest.im.abs(), latest.re)
+      and if latest.im.abs() <= latest.re / 10 {
+        reactance_change <= percent / 100 * latest.re
+      } else {
+        reactance_change <= percent / 100 * latest.im.abs()
+      }
   }
 }
 
@@ -113,6 +122,9 @@ pub proof fn small_reactance_has_to_settle(
   require (latest.im - first.im).abs() >= latest.re / 5
     or (latest.im - second.im).abs() >= latest.re / 5
   claim not Tolerance.percent(percent).has_settled([first, second, latest])
+
+  prove percent / 100 * latest.re < latest.re / 5
+  prove percent / 100 * latest.im.abs() < latest.re / 5
 }
 
 // Nor does it hold up an answer whose resistance is steady, even if it's zero or changes sign.

@@ -35,6 +35,13 @@ test "a reactance near zero can settle, but isn't let off" {
   expect not settles(tolerance, [(70, 0.5), (70, 0.5), (70, -0.5)])
 }
 
+test "a reactance is only near zero up to a tenth of the resistance" {
+  sign = each(-1.0, 1.0)
+  expect settles(:percent(1), [(70, sign * 6.5), (70, sign * 6.5), (70, sign * 7)])
+  expect not settles(:percent(1), [(70, sign * 7), (70, sign * 7), (70, sign * 7.1)])
+  expect settles(:percent(1), [(70, sign * 7.05), (70, sign * 7.05), (70, sign * 7.1)])
+}
+
 test "a NaN never settles" {
   odd = each((F64.nan(), 0.0), (70.0, F64.nan()))
   tolerance = each(Tolerance.percent(1), Tolerance.ohms(1))
