@@ -150,6 +150,18 @@ test "a wire that isn't thin gets a warning, even if a low limit lets it converg
   })
 }
 
+test "a decimal that's exactly on a limit is within it" with scenarios {
+  with_tool(() => {
+    // 9.6 / 128 is 6 × 0.0125, and 0.6 / 2 is 3 × 0.1.
+    expect run_command("-l 9.6 -r 0.0125 -m 6 10").stdout.contains("\nconverged: ")
+    expect not run_command("-l 0.6 -r 0.1 -m 3 14").stdout.contains("no result")
+
+    // 0.014 is 2% of 0.7, and the wavelength at this frequency is 0.7 m.
+    expect not run_command("-l 0.7 -r 0.014 14").stdout.contains("warning")
+    expect not run_command("-l 1 -r 0.014 428.27494").stdout.contains("warning")
+  })
+}
+
 test "a bad command line is refused before anything is solved" with scenarios {
   (arguments, message) = each(
     ("-l 0 -r 0.001 14", "--length: has to be positive"),
