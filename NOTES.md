@@ -17,7 +17,7 @@
 ## Other rules
 - Segment counts are powers of two. The first round's segments are at most two feed gaps long, which means 32 of them up to one wavelength. Coarser rounds can agree on a wrong answer.
 - A wire that's too thick for that first round gets one round, as fine as the limit allows, and is unconverged. If those segments would be over a quarter of a wavelength, there's no result.
-- A segment may be exactly as long as the limit. The comparison is in floating point, so a decimal tie can fall either way.
+- A length that's exactly on a limit, in the decimals that were typed, is within it. That goes for the shortest segment, the first round's longest, and the warning below. To allow for rounding, lengths that agree to a part in 1e15 count as equal.
 - Frequencies are solved one at a time, in the order given. One that's unconverged doesn't stop the rest.
 - A radius over 2% of the length or of the wavelength gets a warning, and is still solved.
 - A round whose resistance isn't positive, or that isn't finite, ends that frequency as unconverged.

@@ -51,8 +51,9 @@ from 0.05 to 1.5 wavelengths, the tests find it within 6.5% of an independent so
 Proved, in the program's floating-point arithmetic, of the values that were read from the command line:
 - **What's solved.** Each frequency is refined once, in order, with your length, radius, tolerance and
   limit.
-- **The limit.** The solver is never given segments shorter than your multiple of the radius, and the
-  segments that it then cuts are just those. No other code solves a system.
+- **The limit.** The solver is never given segments shorter than your multiple of the radius, apart
+  from a part in 1e15 that's left for the rounding of decimals. The segments that it then cuts are just
+  those, and no other code solves a system.
 - **The rounds.** Those that are judged are the solver's own results, all of them and in order. Each has
   twice the segments of the one before, and its row is printed before the next is solved.
 - **Converged** means that R and X both met the tolerance over the last three rounds, that every round was
@@ -79,7 +80,7 @@ Only tested:
   in the far field, and with solvers that use Hallén's equation. For tubing, the value that the rounds
   approach agrees within 0.1%. Those solvers were written for this project and have the same feed gap,
   and no outside program or measurement was used.
-- Reading the command line, and refusing a bad one.
+- Reading the command line, and refusing a bad one. That a decimal that's exactly on a limit is within it.
 - The text: the heading, the warning, each row's digits and columns, and the rest of each reason. The
   rows and the answer are read back, and compared with a plain model of refining on generated wires.
 - That extreme inputs don't crash the solver.

@@ -6,6 +6,10 @@ const speed_of_light = 299.792458  // meters per microsecond, which suits megahe
 // underflowing.
 pub type Positive = F64 where 1e-20 <= it <= 1e20, "has to be positive, from 1e-20 to 1e20"
 
+// Compares two lengths that come from the user's decimals. Those are rounded as they're read, so
+// lengths that are equal as typed can differ by a few parts in 1e16, either way.
+pub fn is_at_most(meters: F64, bound: F64) -> Bool { meters <= bound * (1 + 1e-15) }
+
 // A straight wire that's driven at its center. Lengths are in meters.
 pub data Dipole { length: Positive, radius: Positive, megahertz: Positive }
 
@@ -18,4 +22,4 @@ pub fn Dipole.feed_gap(self) -> F64 { min(@length, @wavelength()) / 50 }
 pub fn Dipole.segment_length(self, segments: Int) -> F64 { @length / F64(segments) }
 
 // The solver ignores the wire's end caps, and any change of phase across its width.
-pub fn Dipole.is_thin(self) -> Bool { @radius <= min(@length, @wavelength()) / 50 }
+pub fn Dipole.is_thin(self) -> Bool { is_at_most(@radius, min(@length, @wavelength()) / 50) }

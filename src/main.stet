@@ -32,10 +32,11 @@ Options is cli.Cli {
 }
 
 // Whatever calls the solver, its segments respect the length, radius and limit on the command line.
+// A part in 1e15 is left for the rounding of decimals.
 claim before moments.feed_impedance(solved, count) {
   any cli.read<Options>(_, _, _, _, _) returned options {
     solved.length == options.length
-      and options.length / F64(count) >= options.min_segment * options.radius
+      and options.length / F64(count) * (1 + 1e-15) >= options.min_segment * options.radius
   }
 }
 
@@ -44,7 +45,7 @@ claim before Segment.mutual_impedances(segment, joints) {
   any cli.read<Options>(_, _, _, _, _) returned options {
     meters = options.length / F64(joints + 1)
     identical(segment.radius, options.radius / meters)
-      and meters >= options.min_segment * options.radius
+      and meters * (1 + 1e-15) >= options.min_segment * options.radius
   }
 }
 

@@ -1,5 +1,5 @@
 // Decides how finely a wire may be cut, and where refining starts.
-import ./dipole { Dipole, Positive }
+import ./dipole { Dipole, Positive, is_at_most }
 
 // A round of this size would take about a week. Stopping here keeps an absurd input from exhausting
 // the memory.
@@ -8,9 +8,10 @@ pub const max_segments = 1 << 24
 // Why a count of segments can't be used.
 pub type Limit = too_short | too_many
 
-// The rules in a user's terms, for claims. Each is about cutting the wire into `count` segments.
+// The rules in a user's terms, for claims. Each is about cutting the wire into `count` segments,
+// and leaves a part in 1e15 for the rounding of decimals.
 pub spec fn is_too_short(dipole: Dipole, min_radii: Positive, count: Int) -> Bool {
-  not (dipole.length / F64(count) >= min_radii * dipole.radius)
+  not (dipole.length / F64(count) * (1 + 1e-15) >= min_radii * dipole.radius)
 }
 
 pub spec fn is_allowed(dipole: Dipole, min_radii: Positive, count: Int) -> Bool {
@@ -19,12 +20,13 @@ pub spec fn is_allowed(dipole: Dipole, min_radii: Positive, count: Int) -> Bool 
 
 // Each segment is at most a quarter of a wavelength.
 pub spec fn follows_current(dipole: Dipole, count: Int) -> Bool {
-  dipole.length / F64(count) <= 299.792458 / dipole.megahertz / 4
+  dipole.length / F64(count) <= 299.792458 / dipole.megahertz / 4 * (1 + 1e-15)
 }
 
 // Each segment is at most two feed gaps.
 pub spec fn sees_gap(dipole: Dipole, count: Int) -> Bool {
-  dipole.length / F64(count) <= 2 * (min(dipole.length, 299.792458 / dipole.megahertz) / 50)
+  dipole.length / F64(count)
+    <= 2 * (min(dipole.length, 299.792458 / dipole.megahertz) / 50) * (1 + 1e-15)
 }
 
 // Some power of two would do for a first round.
@@ -44,7 +46,10 @@ pub fn limit(dipole: Dipole, min_radii: Positive, segments: Int) -> Limit? {
     dipole.radius / (dipole.length / F64(segments)) * min_radii <= 1 + 1e-12
   }
 
-  if not (dipole.segment_length(segments) >= min_radii * dipole.radius) { return :too_short }
+  if not is_at_most(min_radii * dipole.radius, dipole.segment_length(segments)) {
+    return :too_short
+  }
+
   if segments > max_segments { return :too_many }
   none
 }
@@ -83,9 +88,9 @@ pub fn first_count(dipole: Dipole, min_radii: Positive) -> Int {
     decreases 25 - power
 
     length = dipole.segment_length(segments)
-    must_refine = length > dipole.wavelength() / 4
-    should_refine =
-      length > 2 * dipole.feed_gap() and limit(dipole, min_radii, 2 * segments) is none
+    must_refine = not is_at_most(length, dipole.wavelength() / 4)
+    should_refine = not is_at_most(length, 2 * dipole.feed_gap())
+      and limit(dipole, min_radii, 2 * segments) is none
     if not must_refine and not should_refine { break }
     segments *= 2
     spec power += 1

@@ -23,7 +23,7 @@ pub data Outcome { rounds: Rounds, verdict: Verdict }
 pub fn refine<E>(dipole: Dipole, criteria: Criteria, on_round: fn(Rounds) fails E) -> Outcome {
   // No solve has segments that are too short.
   claim before moments.feed_impedance(solved, count) {
-    identical(solved, dipole) and dipole.length / F64(count) >= criteria.min_radii * dipole.radius
+    identical(solved, dipole) and not mesh.is_too_short(dipole, criteria.min_radii, count)
   } except [on_round]
 
   // The rounds are the solver's own, in order, and no solve is left out.
@@ -39,7 +39,7 @@ pub fn refine<E>(dipole: Dipole, criteria: Criteria, on_round: fn(Rounds) fails 
 
   // It only blames the segments' length when twice as many really would be too short.
   claim if succeeds and result.verdict is :stopped(:too_short, refused) {
-    not (dipole.length / F64(refused) >= criteria.min_radii * dipole.radius)
+    mesh.is_too_short(dipole, criteria.min_radii, refused)
       and if result.rounds.segments.last() is some(last) { refused == 2 * last }
   }
 
