@@ -92,6 +92,13 @@ pub fn first_count(dipole: Dipole, min_radii: Positive) -> Int {
     should_refine = not is_at_most(length, 2 * dipole.feed_gap())
       and limit(dipole, min_radii, 2 * segments) is none
     if not must_refine and not should_refine { break }
+
+    // These two steps save the prover minutes of search.
+    prove must_refine == not follows_current(dipole, 1 << power)
+    prove if must_refine {
+      every coarser in 1..=power { not follows_current(dipole, 1 << coarser) }
+    }
+
     segments *= 2
     spec power += 1
   }
