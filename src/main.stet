@@ -164,6 +164,9 @@ fn run(options: Options) -> Bool {
 }
 
 fn main() -> u8 {
+  // Without this, a main that did nothing would meet the next claim.
+  claim cli.read<Options>.calls.size == 1
+
   // Unless output was lost, every frequency is answered, and the code says whether all converged.
   claim every cli.read<Options>(_, _, _, _, _) returned options {
     if io.write_stdout never failed {
