@@ -27,7 +27,7 @@ Build it with `stet release -o out/dipole`. Lengths are in meters, and frequenci
   band a percentage is hard to meet, so give ohms for a sweep through resonance.
 - `--min-segment` is the shortest segment that may be solved, as a multiple of the radius (2 by default).
 - The exit code is 0 if every frequency converged, 1 if any didn't, 2 for a bad command line, and 3 if
-  output was lost.
+  results couldn't be written. A closed pipe gives 141.
 
 Each round takes four times as long as the one before. 8,192 segments take about 0.2 s, and 131,072
 about 40 s and 10 MB.
@@ -65,11 +65,11 @@ Proved, in the program's floating-point arithmetic, of the values that were read
   within your limit and at most a quarter of a wavelength.
 - **The answer.** Its label is "converged" exactly when refining converged, and its impedance is the last
   round's. If segments would have been too short, it says so.
-- **The exit code** is 0 if every frequency converged, 1 if any didn't, and 3 or 141 if output was lost.
+- **The exit code** is 0 if every frequency converged, 1 if any didn't, and 3 or 141 if results were lost.
 - **Reactance.** With a tolerance of up to 10%, no reactance lets a resistance pass that just changed by a
-  fifth. Nor can a reactance pass that changed by a fifth of itself, or by a fifth of R if it's near zero.
-  With a tolerance of 0.01% or more, one that stays within 0.004% of R never holds up a steady resistance.
-  These are for R from 1e-30 to 1e30 ohms, and X up to 1e30.
+  fifth. A reactance that's near zero can't pass if it changed by a fifth of R, and no other can if it
+  changed by a fifth of itself. With a tolerance of 0.01% or more, one that stays within 0.004% of R never
+  holds up a steady resistance. These are for R from 1e-30 to 1e30 ohms, and |X| up to 1e30.
 
 The proofs don't say that the solver's numbers are right, or that a run ends without a crash. They follow
 a count and an impedance as far as the functions that turn them into text.
@@ -83,6 +83,7 @@ Only tested:
 - Reading the command line, and refusing a bad one. That a decimal that's exactly on a limit is within it.
 - The text: the heading, the warning, each row's digits and columns, and the rest of each reason. The
   rows and the answer are read back, and compared with a plain model of refining on generated wires.
+  What a converged answer says of its rounds is checked against the rows above it.
 - That extreme inputs don't crash the solver.
 
 Checked on every run: the ranges of the inputs, and that each round's result is finite and has a positive
