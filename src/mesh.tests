@@ -1,4 +1,3 @@
-import arrays
 import ./dipole { Dipole }
 
 fn in_wavelengths(length: F64, radius: F64) -> Dipole {
@@ -83,10 +82,8 @@ test "shares of a wavelength are judged by the decimals that were typed" {
   wavelength = each(1, 7, 73, 511) * each(1, 2, 5, 8)
   (power, excess) = (each(-4..=2), each(-1, 0, 1))
   megahertz = typed(299_792_458_000 / wavelength, -9 - power)
-  [fiftieth, of_64_gaps, of_8_quarters] = arrays.map(
-    [2, 128, 200],
-    percent => typed(wavelength * percent * 1_000_000 + excess, power - 8),
-  )
+  sizes = [2, 128, 200].map(percent => typed(wavelength * percent * 1_000_000 + excess, power - 8))
+  (fiftieth, of_64_gaps, of_8_quarters) = (sizes[0], sizes[1], sizes[2])
 
   expect Dipole { length: 1e9, radius: fiftieth, megahertz }.is_thin() == (excess <= 0)
 
