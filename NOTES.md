@@ -1,7 +1,7 @@
 # Notes
 
 ## Open questions
-- When is a reactance near zero, and how closely must it then settle? SPEC.md doesn't say. We take up to a tenth of R, and hold it to the percentage of R. That makes a step: at 2%, `-l 1 -r 0.001` converges at 144 MHz, where X is 4 ohms, but not from 145 to 151, where X is 12 to 55 and still moves by over 2% of itself. And under a large R, "near zero" is wide: `-l 1 -r 0.0005 273` converges with X = 245 of R = 2538, after X moved by 21 ohms. Holding X to a percentage of the larger of |X| and R / 10 would mend both, but about a third fewer wires near resonance would converge at 2%. A tolerance in ohms isn't affected.
+- When is a reactance near zero, and how closely must it then settle? SPEC.md doesn't say. We take up to a tenth of R, and hold it to the percentage of R. That makes a step: at 2%, `-l 1 -r 0.001` converges at 144 MHz, where X is 4 ohms, but not from 145 to 151, where X is 12 to 55 and still moves by over 2% of itself. And under a large R, "near zero" is wide: `-l 1 -r 0.0005 273` converges with X = 245 of R = 2538, after X moved by 21 ohms. Holding X to a percentage of the larger of |X| and R / 10 would remove the step and hold that X to 5 ohms, but about a third fewer wires near resonance would converge at 2%. A tolerance in ohms isn't affected.
 - SPEC.md doesn't say what the tolerance is a share of, or how many rounds have to agree. We take a percentage or ohms, and ask for three rounds, since two can agree by chance. README.md has the rule.
 - SPEC.md doesn't say what to print when even the first round's segments would be too short. We solve nothing, and print "unconverged: no result" with the reason.
 - Should the user be able to set the feed gap? SPEC.md leaves the feed model to us, so it's fixed, but high impedances depend on it.
