@@ -95,6 +95,9 @@ pub proof fn reactance_hides_nothing(
   require percent <= 10, 1e-30 <= latest.re <= 1e30
   require second.re >= 1.2 * latest.re or second.re <= 0.8 * latest.re
   claim not Tolerance.percent(percent).has_settled([first, second, latest])
+
+  // This step saves the prover a long search.
+  prove (latest.re - second.re).abs() > percent / 100 * latest.re
 }
 
 // Nor does a large resistance excuse a reactance that's still moving, unless that's near zero.
