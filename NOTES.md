@@ -1,20 +1,23 @@
 # Notes
 
 ## Open questions
-- When is a reactance near zero, and how closely must it then settle? SPEC.md doesn't say. We take up to a tenth of R, and hold it to the percentage of R. That makes a step: at 2%, `-l 1 -r 0.001` converges at 144 MHz, where X is 4 ohms, but not from 145 to 151, where X is 12 to 55 and still moves by over 2% of itself. And under a large R, "near zero" is wide: `-l 1 -r 0.0005 273` converges with X = 245 of R = 2538, after X moved by 21 ohms. Holding X to a percentage of the larger of |X| and R / 10 would remove the step and hold that X to 5 ohms, but about a third fewer wires near resonance would converge at 2%. A tolerance in ohms isn't affected.
-- SPEC.md doesn't say what the tolerance is a share of, or how many rounds have to agree. We take a percentage or ohms, and ask for three rounds, since two can agree by chance. README.md has the rule.
-- SPEC.md doesn't say what to print when even the first round's segments would be too short. We solve nothing, and print "unconverged: no result" with the reason.
-- Should the user be able to set the feed gap? SPEC.md leaves the feed model to us, so it's fixed, but high impedances depend on it.
+None.
 
 ## What must always hold
 1. The impedance is that of the antenna I described: it agrees with theory, and the power that goes in is the power that's radiated.
-2. Nothing is called converged unless resistance and reactance have each settled within my tolerance. A large one never hides a change in the other. Only a reactance near zero is measured against the resistance, and then I'm told so.
+2. Nothing is called converged unless resistance and reactance each stayed within the allowance that its answer states. A large one never hides a change in the other. Only a reactance that's under its floor is measured against that floor, and then I'm told its allowance in ohms.
 3. A reactance near zero neither passes for free nor keeps a settled answer from converging.
 4. Nothing is ever solved with segments shorter than my multiple of the radius.
 5. If that limit comes first, I'm told so, and the last result is labeled unconverged.
 6. Each round has twice the segments of the one before, and I see every round.
+7. With the same resistance and tolerance, a reactance that's farther from zero is never allowed less change than one that's nearer.
 
 ## Other rules
+- A tolerance is a percentage or ohms, and three rounds have to agree.
+- A percentage for X is of the larger of |X| and a floor, by the latest round's X and R. The floor is R up to 100 ohms, 100 ohms from there to 1,000, and a tenth of R above that.
+- If an answer converged on a percentage and |X| is less than the floor, its reason gives X's allowance in ohms, to four significant digits with no trailing zeros. At the floor or above it, or with a tolerance in ohms, the reason gives just the tolerance.
+- If not even a first round can be solved, the answer is "unconverged: no result", with its reason.
+- The feed gap is fixed, and the user can't set it.
 - Segment counts are powers of two. The first round's segments are at most two feed gaps long, which means 32 of them up to one wavelength. Coarser rounds can agree on a wrong answer.
 - A wire that's too thick for that first round gets one round, as fine as the limit allows, and is unconverged. If those segments would be over a quarter of a wavelength, there's no result.
 - A length that's exactly on a limit, in the decimals that were typed, is within it. That goes for the shortest segment, the first round's longest, and the warning below. To allow for rounding, lengths that agree to a part in 1e15 count as equal.
