@@ -13,12 +13,8 @@ test "a thin wire prints each round, and converges" with scenarios {
               32        321.9      73.1967      7.51690
               64        160.9      73.2734      7.90033      0.07667       0.3834
              128        80.47      73.3143      8.16561      0.04085       0.2653
-             256        40.23      73.3407      8.34149      0.02642       0.1759
-             512        20.12      73.3591      8.46318      0.01846       0.1217
-            1024        10.06      73.3726      8.55170       0.0135      0.08852
-            2048        5.029      73.3828      8.61824      0.01018      0.06654
-    converged: Z = 73.3828 + j8.61824 ohm
-      R and X both stayed within 2% over the last 3 rounds.
+    converged: Z = 73.3143 + j8.16561 ohm
+      R stayed within 2%, and X within 1.466 ohm, over the last 3 rounds.
 
     """
   with_tool(() => {
@@ -46,8 +42,9 @@ test "the user's tolerance and limit decide where refining stops" with scenarios
     ("-t 0.3ohm", 0, "512", "within 0.3ohm over the last 3 rounds.\n"),
     ("-t 0.3ohm -m 20", 0, "512", "within 0.3ohm over the last 3 rounds.\n"),
     ("-t 0.3ohm -m 21", 1, "256", "shorter than the limit of 21 radii.\n"),
-    ("-t 0.25%", 1, "4096", "shorter than the limit of 2 radii.\n"),
-    ("-t 5%", 0, "512", "within 5% over the last 3 rounds.\n"),
+    ("-t 0.25%", 0, "2048", "within 0.25%, and X within 0.1835 ohm, over the last 3 rounds.\n"),
+    ("-t 0.1%", 1, "4096", "shorter than the limit of 2 radii.\n"),
+    ("-t 5%", 0, "128", "within 5%, and X within 3.666 ohm, over the last 3 rounds.\n"),
   )
   with_tool(() => {
     result = run_command("-l 10.3 -r 0.001 14.2 {options}")
@@ -58,9 +55,9 @@ test "the user's tolerance and limit decide where refining stops" with scenarios
   })
 }
 
-test "the answer says when a percentage for X was of R" with scenarios {
+test "the answer says when a percentage for X was of its floor" with scenarios {
   (tolerance, reason) = each(
-    ("0.25%", "within 0.25% of R over the last 3 rounds, with X near zero.\n"),
+    ("0.25%", "within 0.25%, and X within 0.1795 ohm, over the last 3 rounds.\n"),
     ("0.3ohm", "within 0.3ohm over the last 3 rounds.\n"),
   )
   with_tool(() => {
@@ -83,6 +80,12 @@ fn read_row(line: Str) -> Complex {
   Complex { re: cells[2], im: cells[3] }
 }
 
+// Returns the ohms that a reason allows X, if it gives them apart from the tolerance.
+fn read_allowance(reason: Str, tolerance: Str) -> Str? {
+  rest = try reason.strip_prefix("  R stayed within {tolerance}, and X within ")
+  rest.strip_suffix(" ohm, over the last 3 rounds.")
+}
+
 // This knows nothing of the rule for settling. It reads the output as a user would.
 test "what a converged answer says of its rounds is true of the rows above it" with scenarios {
   (radius, percent) = each(("0.001", 5.0), ("0.0005", 2.0), ("0.0005", 10.0))
@@ -94,13 +97,18 @@ test "what a converged answer says of its rounds is true of the rows above it" w
       converged += 1
       lines = result.stdout.lines()
       (rows, reason) = (lines[..lines.size - 2].last_items(3).map(read_row), lines[lines.size - 1])
-      expect reason.contains("R and X both stayed within {percent}% ")
-      whole = if reason.contains("% of R ") { rows[2].re } else { rows[2].im.abs() }
 
       // The rows are rounded to six digits, which is worth 0.001%.
+      ohms_in_x = if read_allowance(reason, "{percent}%") is some(word) {
+        (word.to_float() else panic("it's a number: {reason}")) + 0.001 / 100 * rows[2].im.abs()
+      } else {
+        expect reason == "  R and X both stayed within {percent}% over the last 3 rounds."
+        (percent + 0.001) / 100 * rows[2].im.abs()
+      }
+
       for row in rows {
         expect (row.re - rows[2].re).abs() <= (percent + 0.001) / 100 * rows[2].re
-        expect (row.im - rows[2].im).abs() <= (percent + 0.001) / 100 * whole
+        expect (row.im - rows[2].im).abs() <= ohms_in_x
       }
     }
 
@@ -207,16 +215,17 @@ fn Request.dipole(self) -> Dipole {
   Dipole { length: 1, radius: 1 / F64(@radii), megahertz: 2.99792458 * F64(@wavelengths) }
 }
 
+fn expected_floor(resistance: F64) -> F64 {
+  if resistance <= 100 { return resistance }
+  if resistance <= 1000 { 100 } else { resistance / 10 }
+}
+
 fn Request.accepts(self, earlier: Complex, latest: Complex) -> Bool {
   amount = F64(@tolerance) / 10
   (ohms_in_r, ohms_in_x) = if @is_in_ohms {
     (amount, amount)
   } else {
-    is_near_zero = 10 * latest.im.abs() <= latest.re
-    (
-      amount / 100 * latest.re,
-      amount / 100 * if is_near_zero { latest.re } else { latest.im.abs() },
-    )
+    (amount / 100 * latest.re, amount / 100 * max(latest.im.abs(), expected_floor(latest.re)))
   }
 
   (latest.re - earlier.re).abs() <= ohms_in_r and (latest.im - earlier.im).abs() <= ohms_in_x
@@ -281,7 +290,15 @@ fn check_against_model(request: Request) {
 
   expect label == if has_converged { "converged:" } else { "unconverged:" }
   expect shows(resistance, last.re, 6) and shows("{sign}{reactance.trim_prefix("j")}", last.im, 6)
-  expect reason.contains(if has_converged { " {tolerance} " } else { " {2 * last_count} segments" })
+  floor = expected_floor(last.re)
+  if not has_converged {
+    expect reason.contains(" {2 * last_count} segments")
+  } else if request.is_in_ohms or last.im.abs() >= floor {
+    expect reason == "  R and X both stayed within {tolerance} over the last 3 rounds."
+  } else {
+    allowance = read_allowance(reason, tolerance) else panic("it gives no allowance: {reason}")
+    expect shows(allowance, F64(request.tolerance) / 1000 * floor, 4)
+  }
 }
 
 test "the printed numbers and the exit code agree with a plain model" (request: Request)

@@ -3,7 +3,7 @@ import printf
 import ./complex { Complex }
 import ./dipole { Dipole }
 import ./refinement { Criteria, Outcome, Rounds, Verdict }
-import ./tolerance { Tolerance, is_reactance_near_zero, rounds_to_agree }
+import ./tolerance { Tolerance, is_reactance_under_floor, rounds_to_agree }
 
 const thick_wire_warning =
   "warning: the radius is over 2% of the length or the wavelength, so this isn't a thin wire.\n"
@@ -88,8 +88,9 @@ fn reason(criteria: Criteria, outcome: Outcome) -> Text {
 
 fn agreement(tolerance: Tolerance, latest: Complex) -> Text {
   span = "over the last {rounds_to_agree} rounds"
-  if tolerance is :percent(_) and is_reactance_near_zero(latest) {
-    "R and X both stayed within {tolerance} of R {span}, with X near zero."
+  if tolerance is :percent(_) and is_reactance_under_floor(latest) {
+    allowance = rough(tolerance.allowance(latest).im)
+    "R stayed within {tolerance}, and X within {allowance} ohm, {span}."
   } else {
     "R and X both stayed within {tolerance} {span}."
   }

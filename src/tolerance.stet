@@ -28,35 +28,42 @@ pub Tolerance is FromText {
 
 fn read_positive(text: Str) -> Positive? { Positive.of(try text.to_float()) }
 
-// The current is within about 6 degrees of the voltage.
-pub fn is_reactance_near_zero(impedance: Complex) -> Bool {
-  impedance.im.abs() <= impedance.re / 10
+// A percentage for the reactance is never taken of less than this. It's 100 ohms, but no more than
+// the resistance and no less than a tenth of it.
+fn reactance_floor(resistance: F64) -> F64 { min(resistance, max(100.0, resistance / 10)) }
+
+pub fn is_reactance_under_floor(impedance: Complex) -> Bool {
+  impedance.im.abs() < reactance_floor(impedance.re)
 }
 
 // Returns how far each part may be from `latest`, in ohms.
 //
 // A share of a reactance near zero is a bound that nothing could meet, so there it's a share of the
-// resistance. That doesn't go both ways: a short dipole's huge reactance says nothing about its
+// floor. That doesn't go both ways: a short dipole's huge reactance says nothing about its
 // tiny resistance.
-fn Tolerance.allowance(self, latest: Complex) -> Complex {
+pub fn Tolerance.allowance(self, latest: Complex) -> Complex {
   match self {
     :ohms(amount) => Complex { re: amount, im: amount }
     :percent(amount) => Complex {
       re: amount / 100 * latest.re,
-      im: amount / 100 * if is_reactance_near_zero(latest) { latest.re } else { latest.im.abs() },
+      im: amount / 100 * max(latest.im.abs(), reactance_floor(latest.re)),
     }
   }
 }
 
 // The rule in a user's terms, for claims.
+pub spec fn floor_for(resistance: F64) -> F64 {
+  if resistance <= 100 { resistance } else if resistance <= 1000 { 100 } else { resistance / 10 }
+}
+
 pub spec fn is_within(tolerance: Tolerance, earlier: Complex, latest: Complex) -> Bool {
   resistance_change = (latest.re - earlier.re).abs()
   reactance_change = (latest.im - earlier.im).abs()
   match tolerance {
     :ohms(ohms) => resistance_change <= ohms and reactance_change <= ohms
     :percent(percent) => resistance_change <= percent / 100 * latest.re
-      and if latest.im.abs() <= latest.re / 10 {
-        reactance_change <= percent / 100 * latest.re
+      and if latest.im.abs() < floor_for(latest.re) {
+        reactance_change <= percent / 100 * floor_for(latest.re)
       } else {
         reactance_change <= percent / 100 * latest.im.abs()
       }
@@ -100,21 +107,22 @@ pub proof fn reactance_hides_nothing(
   prove (latest.re - second.re).abs() > percent / 100 * latest.re
 }
 
-// Nor does a large resistance excuse a reactance that's still moving, unless that's near zero.
+// Nor does a large resistance excuse a reactance that's still moving, unless that's under its
+// floor.
 pub proof fn resistance_hides_nothing(
   percent: Positive,
   first: Complex,
   second: Complex,
   latest: Complex,
 ) {
-  require percent <= 10, 1e-30 <= latest.re <= 1e30, latest.re / 10 < latest.im.abs() <= 1e30
+  require percent <= 10, 1e-30 <= latest.re <= 1e30, floor_for(latest.re) <= latest.im.abs() <= 1e30
   require (latest.im - first.im).abs() >= latest.im.abs() / 5
     or (latest.im - second.im).abs() >= latest.im.abs() / 5
   claim not Tolerance.percent(percent).has_settled([first, second, latest])
 }
 
-// A reactance near zero doesn't pass for free. It fails if it moved by a fifth of the resistance,
-// in either of the last two rounds.
+// A small reactance doesn't pass for free. It fails if it moved by a fifth of its floor, in either
+// of the last two rounds. If it's no larger than the resistance, so does a fifth of that.
 pub proof fn small_reactance_has_to_settle(
   percent: Positive,
   first: Complex,
@@ -122,18 +130,28 @@ pub proof fn small_reactance_has_to_settle(
   latest: Complex,
 ) {
   require percent <= 10, 1e-30 <= latest.re <= 1e30, latest.im.abs() <= latest.re
-  require (latest.im - first.im).abs() >= latest.re / 5
-    or (latest.im - second.im).abs() >= latest.re / 5
-  claim not Tolerance.percent(percent).has_settled([first, second, latest])
 
-  prove percent / 100 * latest.re < latest.re / 5
-  prove percent / 100 * latest.im.abs() < latest.re / 5
+  spec whole = if latest.im.abs() <= floor_for(latest.re) {
+    floor_for(latest.re)
+  } else {
+    latest.re
+  }
+
+  claim if (latest.im - first.im).abs() >= whole / 5 or (latest.im - second.im).abs() >= whole / 5 {
+    not Tolerance.percent(percent).has_settled([first, second, latest])
+  }
+
+  prove percent / 100 * floor_for(latest.re) < whole / 5
+  prove percent / 100 * latest.im.abs() < whole / 5
 }
 
 // Nor does it hold up an answer whose resistance is steady, even if it's zero or changes sign.
 pub proof fn small_reactance_can_settle(percent: Positive, resistance: F64, reactances: [F64; 3]) {
   require percent >= 0.01, 1e-30 <= resistance <= 1e30
-  require every reactance in reactances { reactance.abs() <= resistance * 4e-5 }
+  require every reactance in reactances {
+    (reactances[2] - reactance).abs() <= floor_for(resistance) * 9e-5
+  }
+
   claim Tolerance.percent(percent).has_settled([
     Complex { re: resistance, im: reactances[0] },
     Complex { re: resistance, im: reactances[1] },

@@ -35,11 +35,37 @@ test "a reactance near zero can settle, but isn't let off" {
   expect not settles(tolerance, [(70, 0.5), (70, 0.5), (70, -0.5)])
 }
 
-test "a reactance is only near zero up to a tenth of the resistance" {
+test "a small reactance has no step at a tenth of the resistance" {
   sign = each(-1.0, 1.0)
   expect settles(:percent(1), [(70, sign * 6.5), (70, sign * 6.5), (70, sign * 7)])
-  expect not settles(:percent(1), [(70, sign * 7), (70, sign * 7), (70, sign * 7.1)])
+  expect settles(:percent(1), [(70, sign * 7), (70, sign * 7), (70, sign * 7.1)])
   expect settles(:percent(1), [(70, sign * 7.05), (70, sign * 7.05), (70, sign * 7.1)])
+}
+
+test "a percentage for the reactance is of the larger of itself and the floor" {
+  (resistance, floor) = each(
+    (0.02, 0.02),
+    (70.0, 70.0),
+    (99.0, 99.0),
+    (100.0, 100.0),
+    (101.0, 100.0),
+    (990.0, 100.0),
+    (1000.0, 100.0),
+    (1010.0, 101.0),
+    (5000.0, 500.0),
+  )
+  floors = each(0.0, 0.1, 0.99, 1.0, 1.01, 30.0)
+  reactance = each(-1.0, 1.0) * floors * floor
+  allowed = each(-0.02, 0.02) * floor * max(floors, 1.0)
+  latest = (resistance, reactance)
+  expect settles(:percent(2), [(resistance, reactance + 0.999 * allowed), latest, latest])
+  expect not settles(:percent(2), [(resistance, reactance + 1.001 * allowed), latest, latest])
+  expect is_reactance_under_floor(Complex { re: resistance, im: reactance }) == (floors < 1)
+}
+
+test "the floor is that of the latest round" {
+  expect settles(:percent(10), [(73, 7.9), (73, 7.9), (80, 0)])
+  expect not settles(:percent(10), [(87, 8.1), (87, 8.1), (80, 0)])
 }
 
 test "a NaN never settles" {

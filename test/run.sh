@@ -19,7 +19,7 @@ expect_text() {
 }
 
 expect_exit 0 --length 10.3 --radius 0.001 14.2
-expect_text out '^converged: Z = 73.3828 + j8.61824 ohm$'
+expect_text out '^converged: Z = 73.3143 + j8.16561 ohm$'
 
 expect_exit 0 --help
 expect_text out usage
