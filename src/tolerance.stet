@@ -42,6 +42,13 @@ pub fn is_reactance_under_floor(impedance: Complex) -> Bool {
 // floor. That doesn't go both ways: a short dipole's huge reactance says nothing about its
 // tiny resistance.
 pub fn Tolerance.allowance(self, latest: Complex) -> Complex {
+  // It's exactly what an earlier round is held to.
+  claim every earlier: Complex {
+    is_within(self, earlier, latest)
+      == ((latest.re - earlier.re).abs() <= result.re
+        and (latest.im - earlier.im).abs() <= result.im)
+  }
+
   match self {
     :ohms(amount) => Complex { re: amount, im: amount }
     :percent(amount) => Complex {
@@ -157,4 +164,17 @@ pub proof fn small_reactance_can_settle(percent: Positive, resistance: F64, reac
     Complex { re: resistance, im: reactances[1] },
     Complex { re: resistance, im: reactances[2] },
   ])
+}
+
+// There's no step. With the same resistance and tolerance, a reactance that's farther from zero is
+// never allowed less change than one that's nearer.
+pub proof fn farther_reactance_is_allowed_as_much(
+  tolerance: Tolerance,
+  resistance: F64,
+  nearer: F64,
+  farther: F64,
+) {
+  require 0 < resistance <= F64.max_value(), nearer.abs() <= farther.abs() <= F64.max_value()
+  claim tolerance.allowance(Complex { re: resistance, im: nearer }).im
+    <= tolerance.allowance(Complex { re: resistance, im: farther }).im
 }

@@ -68,6 +68,20 @@ test "the floor is that of the latest round" {
   expect not settles(:percent(10), [(87, 8.1), (87, 8.1), (80, 0)])
 }
 
+test "a change that settles at one reactance settles at every one that's farther from zero" {
+  resistance = each(3.0, 70.0, 100.0, 400.0, 1000.0, 2500.0)
+  (sign, change) = (each(-1.0, 1.0), each(0.03125, 0.25, 1.0, 1.5, 4.0, 16.0))
+  var has_passed = false
+  for ohms in 0..=3000 {
+    latest = (resistance, sign * F64(ohms))
+    passes = settles(:percent(2), [(resistance, latest.1 - change), latest, latest])
+    expect passes or not has_passed
+    has_passed = passes
+  }
+
+  expect has_passed
+}
+
 test "a NaN never settles" {
   odd = each((F64.nan(), 0.0), (70.0, F64.nan()))
   tolerance = each(Tolerance.percent(1), Tolerance.ohms(1))
