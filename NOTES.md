@@ -1,7 +1,7 @@
 # Notes
 
 ## Open questions
-None.
+- The ticket on the reactance's floor rounds X's allowance to four digits, and also says that X stayed within what's stated. Those clash if X moved by within 0.05% of its allowance: `-l 1 -r 0.001 -t 1.8209% 146` allows 1.38735 ohms, and X moves by 1.3873. We keep the verdict and round up, to 1.388, in just those cases. Should such an answer go on refining instead?
 
 ## What must always hold
 1. The impedance is that of the antenna I described: it agrees with theory, and the power that goes in is the power that's radiated.
@@ -15,7 +15,7 @@ None.
 ## Other rules
 - A tolerance is a percentage or ohms, and three rounds have to agree.
 - A percentage for X is of the larger of |X| and a floor, by the latest round's X and R. The floor is R up to 100 ohms, 100 ohms from there to 1,000, and a tenth of R above that.
-- If an answer converged on a percentage and |X| is less than the floor, its reason gives X's allowance in ohms, to four significant digits with no trailing zeros. At the floor or above it, or with a tolerance in ohms, the reason gives just the tolerance.
+- If an answer converged on a percentage and |X| is less than the floor, its reason gives X's allowance in ohms, to four significant digits with no trailing zeros. It's rounded to the nearest, or up if the nearest is less than X moved. At the floor or above it, or with a tolerance in ohms, the reason gives just the tolerance.
 - If not even a first round can be solved, the answer is "unconverged: no result", with its reason.
 - The feed gap is fixed, and the user can't set it.
 - Segment counts are powers of two. The first round's segments are at most two feed gaps long, which means 32 of them up to one wavelength. Coarser rounds can agree on a wrong answer.

@@ -1,4 +1,5 @@
 // These tests run the real main on a simulated machine.
+import printf
 import server/scenarios { CommandResult, run_command, start_command }
 import ./complex { Complex }
 import ./dipole { Dipole }
@@ -63,6 +64,17 @@ test "the answer says when a percentage for X was of its floor" with scenarios {
   with_tool(() => {
     result = run_command("-l 10.3 -r 0.001 -t {tolerance} 14.1")
     expect result.exit_code == 0 and result.stdout.ends_with(reason)
+  })
+}
+
+test "the stated allowance is never less than X moved" with scenarios {
+  // From 32 segments to 128, X moves by 1.3873 ohms. These allow it 1.38735 and 1.38818.
+  tolerance = each("1.8209%", "1.822%")
+  with_tool(() => {
+    result = run_command("-l 1 -r 0.001 -t {tolerance} 146")
+    expect result.stdout.ends_with(
+      "converged: Z = 76.1901 + j18.5344 ohm\n  R stayed within {tolerance}, and X within 1.388 ohm, over the last 3 rounds.\n"
+    )
   })
 }
 
@@ -460,7 +472,19 @@ fn check_against_model(request: Request) {
     expect reason == "  R and X both stayed within {tolerance} over the last 3 rounds."
   } else {
     allowance = read_allowance(reason, tolerance) else panic("it gives no allowance: {reason}")
-    expect shows(allowance, F64(request.tolerance) / 1000 * floor, 4)
+    allowed = F64(request.tolerance) / 1000 * floor
+    stated = allowance.to_float() else panic("it's a number: {reason}")
+    moved = rounds.last_items(3).map(round => (last.im - round.1.im).abs()).max()
+      else panic("it has rounds")
+    expect moved <= stated
+
+    // It's the nearest four digits, or the next four if those are less than X moved.
+    nearest = printf.format_double(allowed, 'g', 4)
+    if nearest.to_float() is some(ohms) and ohms < moved {
+      expect allowed < stated <= allowed * 1.001
+    } else {
+      expect allowance == nearest
+    }
   }
 }
 

@@ -67,8 +67,7 @@ fn reason(criteria: Criteria, outcome: Outcome) -> Text {
   }
 
   match outcome.verdict {
-    :converged =>
-      agreement(criteria.tolerance, outcome.rounds.impedances.last() else panic("it has rounds"))
+    :converged => agreement(criteria.tolerance, outcome.rounds.impedances)
     :stopped(limit, refused) => {
       needs = if outcome.rounds.segments.is_empty() {
         "The first round needs at least {refused} segments"
@@ -86,10 +85,12 @@ fn reason(criteria: Criteria, outcome: Outcome) -> Text {
   }
 }
 
-fn agreement(tolerance: Tolerance, latest: Complex) -> Text {
+fn agreement(tolerance: Tolerance, impedances: [Complex]) -> Text {
+  latest = impedances.last() else panic("it has rounds")
   span = "over the last {rounds_to_agree} rounds"
   if tolerance is :percent(_) and is_reactance_under_floor(latest) {
-    allowance = rough(tolerance.allowance(latest).im)
+    changes = impedances.last_items(rounds_to_agree).map(earlier => (latest.im - earlier.im).abs())
+    allowance = rough_bound(tolerance.allowance(latest).im, changes)
     "R stayed within {tolerance}, and X within {allowance} ohm, {span}."
   } else {
     "R and X both stayed within {tolerance} {span}."
@@ -110,6 +111,15 @@ fn precise(number: F64) -> Text {
 }
 
 fn rough(number: F64) -> Text { printf.format_double(number, 'g', 4) }
+
+// Writes `bound` as `rough` does, but rounds it up if rounding down would leave a change outside
+// it.
+fn rough_bound(bound: F64, changes: [F64]) -> Text {
+  nearest = rough(bound).to_float() else panic("it's a number")
+  if changes.all(change => change <= nearest) { return rough(bound) }
+  last_digit = 10.0.pow(bound.log10().floor() - 3)
+  rough(nearest + last_digit)
+}
 
 expect ohms(Complex { re: 73, im: 42.5 }) == "73.0000 + j42.5000 ohm"
 expect ohms(Complex { re: 1.5e-7, im: -127970 }) == "1.50000e-07 - j127970 ohm"
