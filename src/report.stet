@@ -3,7 +3,7 @@ import printf
 import ./complex { Complex }
 import ./dipole { Dipole }
 import ./refinement { Criteria, Outcome, Rounds, Verdict }
-import ./tolerance { Tolerance, is_reactance_under_floor, rounds_to_agree }
+import ./tolerance { Tolerance, floor_for, is_reactance_under_floor, rounds_to_agree }
 
 const thick_wire_warning =
   "warning: the radius is over 2% of the length or the wavelength, so this isn't a thin wire.\n"
@@ -86,6 +86,15 @@ fn reason(criteria: Criteria, outcome: Outcome) -> Text {
 }
 
 fn agreement(tolerance: Tolerance, impedances: [Complex]) -> Text {
+  // It only says that X met the tolerance itself if X wasn't measured against its floor.
+  claim if impedances.last() is some(last) {
+    if tolerance is :percent(_) and last.im.abs() < floor_for(last.re) {
+      result.starts_with("R stayed within ")
+    } else {
+      result.starts_with("R and X both stayed within ")
+    }
+  }
+
   latest = impedances.last() else panic("it has rounds")
   span = "over the last {rounds_to_agree} rounds"
   if tolerance is :percent(_) and is_reactance_under_floor(latest) {
