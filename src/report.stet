@@ -66,6 +66,15 @@ fn reason(criteria: Criteria, outcome: Outcome) -> Text {
     result.contains("which would be shorter than the limit of ")
   }
 
+  // It only says that X met the tolerance itself if X wasn't measured against its floor.
+  claim if outcome.verdict is :converged and outcome.rounds.impedances.last() is some(last) {
+    if criteria.tolerance is :percent(_) and last.im.abs() < floor_for(last.re) {
+      result.starts_with("R stayed within ")
+    } else {
+      result.starts_with("R and X both stayed within ")
+    }
+  }
+
   match outcome.verdict {
     :converged => agreement(criteria.tolerance, outcome.rounds.impedances)
     :stopped(limit, refused) => {
@@ -86,15 +95,6 @@ fn reason(criteria: Criteria, outcome: Outcome) -> Text {
 }
 
 fn agreement(tolerance: Tolerance, impedances: [Complex]) -> Text {
-  // It only says that X met the tolerance itself if X wasn't measured against its floor.
-  claim if impedances.last() is some(last) {
-    if tolerance is :percent(_) and last.im.abs() < floor_for(last.re) {
-      result.starts_with("R stayed within ")
-    } else {
-      result.starts_with("R and X both stayed within ")
-    }
-  }
-
   latest = impedances.last() else panic("it has rounds")
   span = "over the last {rounds_to_agree} rounds"
   if tolerance is :percent(_) and is_reactance_under_floor(latest) {
