@@ -13,7 +13,7 @@ Build it with `stet release -o out/dipole`. Lengths are in meters, and frequenci
               64        160.9      71.6804     -2.57188      0.07631       0.3803
              128        80.47      71.7243     -2.30915      0.04385       0.2627
     converged: Z = 71.7243 - j2.30915 ohm
-      R and X both stayed within 2% of R over the last 3 rounds, with X near zero.
+      R stayed within 2%, and X within 1.434 ohm, over the last 3 rounds.
 
     $ out/dipole --length 1 --radius 0.001 --tolerance 0.5ohm --min-segment 8 144 146 148 | grep -A1 converged
     unconverged: Z = 72.7082 + j3.48189 ohm
@@ -22,9 +22,16 @@ Build it with `stet release -o out/dipole`. Lengths are in meters, and frequenci
 
 - `--tolerance` is a percentage (2% by default) or a number of ohms. An answer has converged when the
   two rounds before it are both within the tolerance of it, in resistance R and in reactance X. A
-  percentage is of R for R, and of |X| for X. Nothing could meet that at resonance, so if X is near zero,
-  meaning at most a tenth of R, its percentage is of R too, and the answer says so. Just outside that
-  band a percentage is hard to meet, so give ohms for a sweep through resonance.
+  percentage is of R for R. For X it's of the larger of |X| and a floor, since nothing could meet a share
+  of X at resonance. If |X| is under the floor, the answer gives X's allowance in ohms. X and R are the
+  latest round's.
+
+  | R | The floor |
+  |-|-|
+  | up to 100 ohms | R |
+  | from 100 to 1,000 ohms | 100 ohms |
+  | over 1,000 ohms | a tenth of R |
+
 - `--min-segment` is the shortest segment that may be solved, as a multiple of the radius (2 by default).
 - The exit code is 0 if every frequency converged, 1 if any didn't, 2 for a bad command line, and 3 if
   results couldn't be written. A closed pipe gives 141.
@@ -38,10 +45,18 @@ kernel is that of a tube, and is integrated by Gauss-Legendre rules. The source 
 across a gap of 2% of the length or of the wavelength, whichever is shorter. Where the impedance is
 high, as on a full-wave dipole, it depends on that gap, and a real feed's may differ.
 
-The tolerance bounds the change between rounds, and not the error. In a trial of 2,000 dipoles from 0.02
-to 12 wavelengths, every answer that converged at 10%, 5% or 2% was within that tolerance of the value
-that the rounds approach. At 1% or 0.5%, 12 of 2,610 weren't, and at 0.1%, 120 of 870. The worst was off
-by 2.6 times its tolerance.
+The tolerance bounds the change between rounds, and not the error. slow/trial.py tries 2,000 dipoles, from
+0.02 to 12 wavelengths and from 200 to 100,000 radii long, at the default limit. It compares each
+converged answer with the value that the rounds approach, as estimated from 8,192 and 16,384 segments.
+
+| Tolerance | Converged | Off by more than the allowance | Worst error, in allowances |
+|-|-:|-:|-:|
+| 10% | 1,557 | 0 | 0.56 |
+| 5% | 1,548 | 0 | 0.63 |
+| 2% | 1,462 | 2 | 1.05 |
+| 1% | 1,261 | 5 | 1.7 |
+| 0.5% | 1,059 | 10 | 2.0 |
+| 0.1% | 797 | 75 | 2.6 |
 
 Tubing meets the limit early, so its last result can be well off. At the default limit, on seven dipoles
 from 0.05 to 1.5 wavelengths, the tests find it within 6.5% of an independent solver's for a length of
@@ -64,12 +79,15 @@ Proved, in the program's floating-point arithmetic, of the values that were read
   antenna could have. There's no result only if no power of two up to 2^24 gives segments that are
   within your limit and at most a quarter of a wavelength.
 - **The answer.** Its label is "converged" exactly when refining converged, and its impedance is the last
-  round's. If segments would have been too short, it says so.
+  round's. If segments would have been too short, it says so. A converged answer says that R and X both
+  met the tolerance only if X wasn't measured against its floor.
 - **The exit code** is 0 if every frequency converged, 1 if any didn't, and 3 or 141 if results were lost.
 - **Reactance.** With a tolerance of up to 10%, no reactance lets a resistance pass that just changed by a
-  fifth. A reactance that's near zero can't pass if it changed by a fifth of R, and no other can if it
-  changed by a fifth of itself. With a tolerance of 0.01% or more, one that stays within 0.004% of R never
-  holds up a steady resistance. These are for R from 1e-30 to 1e30 ohms, and |X| up to 1e30.
+  fifth. A reactance can't pass if it changed by a fifth of the larger of |X| and its floor. With a
+  tolerance of 0.01% or more, one that changed by at most 0.009% of its floor never holds up a steady
+  resistance. These are for R from 1e-30 to 1e30 ohms, and |X| up to 1e30.
+- **No step.** With the same R and tolerance, a reactance that's farther from zero is never allowed less
+  change than one that's nearer.
 
 The proofs don't say that the solver's numbers are right, or that a run ends without a crash. They follow
 a count and an impedance as far as the functions that turn them into text.
@@ -83,7 +101,8 @@ Only tested:
 - Reading the command line, and refusing a bad one. That a decimal that's exactly on a limit is within it.
 - The text: the heading, the warning, each row's digits and columns, and the rest of each reason. The
   rows and the answer are read back, and compared with a plain model of refining on generated wires.
-  What a converged answer says of its rounds is checked against the rows above it.
+  What a converged answer says of its rounds is checked against the rows above it. That includes the
+  ohms that it gives as X's allowance, and that their rounding never leaves X's change outside them.
 - That extreme inputs don't crash the solver.
 
 Checked on every run: the ranges of the inputs, and that each round's result is finite and has a positive
