@@ -177,4 +177,10 @@ pub proof fn farther_reactance_is_allowed_as_much(
   require 0 < resistance <= F64.max_value(), nearer.abs() <= farther.abs() <= F64.max_value()
   claim tolerance.allowance(Complex { re: resistance, im: nearer }).im
     <= tolerance.allowance(Complex { re: resistance, im: farther }).im
+
+  // These steps save the prover a long search.
+  spec near = max(nearer.abs(), reactance_floor(resistance))
+  spec far = max(farther.abs(), reactance_floor(resistance))
+  prove 0 < near <= far <= F64.max_value()
+  prove if tolerance is :percent(percent) { percent / 100 * near <= percent / 100 * far }
 }
