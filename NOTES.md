@@ -1,7 +1,7 @@
 # Notes
 
 ## Open questions
-- The ticket on the reactance's floor rounds X's allowance to four digits, and also says that X stayed within what's stated. Those clash if X moved by within 0.05% of its allowance: `-l 1 -r 0.001 -t 1.8209% 146` allows 1.38735 ohms, and X moves by 1.3873. We keep the verdict and round up, to 1.388, in just those cases. Should such an answer go on refining instead?
+None.
 
 ## What must always hold
 1. The impedance is that of the antenna I described: it agrees with theory, and the power that goes in is the power that's radiated.
@@ -11,11 +11,13 @@
 5. If that limit comes first, I'm told so, and the last result is labeled unconverged.
 6. Each round has twice the segments of the one before, and I see every round.
 7. With the same resistance and tolerance, a reactance that's farther from zero is never allowed less change than one that's nearer.
+8. No finding about SWR or resonance rests on an unconverged answer, or reaches across one.
+9. A frequency's rounds and answer are the same whether it's typed alone or in a range, with a summary or without.
 
 ## Other rules
 - A tolerance is a percentage or ohms, and three rounds have to agree.
 - A percentage for X is of the larger of |X| and a floor, by the latest round's X and R. The floor is R up to 100 ohms, 100 ohms from there to 1,000, and a tenth of R above that.
-- If an answer converged on a percentage and |X| is less than the floor, its reason gives X's allowance in ohms, to four significant digits with no trailing zeros. It's rounded to the nearest, or up if the nearest is less than X moved. At the floor or above it, or with a tolerance in ohms, the reason gives just the tolerance.
+- If an answer converged on a percentage and |X| is less than the floor, its reason gives X's allowance in ohms, to four significant digits with no trailing zeros. It's rounded to the nearest, or up if the nearest is less than X moved, and that never changes the verdict. At the floor or above it, or with a tolerance in ohms, the reason gives just the tolerance.
 - If not even a first round can be solved, the answer is "unconverged: no result", with its reason.
 - The feed gap is fixed, and the user can't set it.
 - Segment counts are powers of two. The first round's segments are at most two feed gaps long, which means 32 of them up to one wavelength. Coarser rounds can agree on a wrong answer.
@@ -25,3 +27,13 @@
 - A radius over 2% of the length or of the wavelength gets a warning, and is still solved.
 - A round whose resistance isn't positive, or that isn't finite, ends that frequency as unconverged.
 - Two limits are the machine's and not the spec's. Each number has to be from 1e-20 to 1e20, so that the arithmetic can't overflow. Refining stops as unconverged after 2^24 segments, a round that would take about a week.
+- A frequency with a colon is a range, `FROM:TO:STEP`. It stands for FROM, FROM + STEP and so on, never beyond TO, worked out in the decimals that were typed, however many digits they have.
+- A range is a bad command line, and the message quotes it, unless it has three numbers from 1e-20 to 1e20, FROM is at most TO, and it gives at most 10,000 frequencies. That count is for each range, and not for the whole command.
+- With `--line`, a blank line and a summary follow the last answer. It has one row for each distinct frequency, in rising order. R, X and SWR are `-` if there's no result, or one that no antenna could have.
+- Decimals so nearly equal that their headings write them alike, which takes 16 digits or more, share a row. The first that was typed decides which rows it's close to.
+- SWR is written to four significant digits, which are right however large it is. The findings use unrounded values.
+- Two rows are close if the higher frequency is at most 2% above the lower, exactly, in the decimals typed.
+- The findings are, in order: the lowest SWR of the converged rows, with a tie going to the lower frequency; the resonances; the matched bands; and the count of unconverged rows, if there are any.
+- There's a resonance wherever two adjacent rows both converged and just one has a negative X. Zero isn't negative. It's an antiresonance if X falls, and it's only given a frequency if the rows are close. "resonance: none found" means that there's neither kind.
+- A matched band is a run of adjacent rows that can't be extended, all converged with an SWR at most the limit, and each close to the next.
+- `--max-swr` is 2 by default. It has to be over 1 and at most 1e20, and to come with `--line`. One that's so near 1 that it would be written as 1 is refused.
