@@ -3,20 +3,22 @@
 // Prints each frequency's rounds as they're solved, and then its answer.
 import cli
 import io
+import system
 import ./coupling { Segment }
 import ./dipole { Dipole, Positive }
+import ./frequency { Frequency, Refusal }
 import ./moments
 import ./refinement { Criteria }
 import ./report
 import ./toeplitz
 import ./tolerance { Tolerance }
 
-type Frequencies = List<Positive> where it.size > 0
+type Frequencies = List<Text> where it.size > 0
 
 // Computes the feed impedance of a center-fed wire dipole, by the method of moments.
 // Exits with 0 if every frequency converged, and with 1 if any didn't.
 data Options {
-  frequencies: Frequencies,            // one or more frequencies, in megahertz
+  frequencies: Frequencies,            // frequencies in megahertz, or ranges as FROM:TO:STEP
   length: Positive,                    // the wire's whole length, from tip to tip
   radius: Positive,                    // the wire's radius, which is half its diameter
   tolerance: Tolerance = :percent(2),  // how closely R and X must settle, such as 1% or 0.5ohm
@@ -82,7 +84,9 @@ claim never uses moments.feed_impedance except [answer]
 spec fn is_asked_for(options: Options, index: Int, dipole: Dipole) -> Bool {
   dipole.length == options.length
     and dipole.radius == options.radius
-    and options.frequencies.get(index) == dipole.megahertz
+    and last frequency.read_all(arguments) returned frequencies
+    and arguments == options.frequencies
+    and frequencies.get(index)?.megahertz == dipole.megahertz
 }
 
 // Says that `text` is the row for the count and the impedance of the solve that just ended.
@@ -147,10 +151,10 @@ spec fn have_all_converged() -> Bool {
 }
 
 // Returns true if every frequency converged.
-fn run(options: Options) -> Bool {
+fn run(options: Options, frequencies: [Frequency]) -> Bool {
   criteria = Criteria { tolerance: options.tolerance, min_radii: options.min_segment }
   var all_converged = true
-  for index, megahertz in options.frequencies {
+  for index, Frequency { megahertz, .. } in frequencies {
     invariant refinement.refine.calls.size == index and answer.calls.size == index
     invariant all_converged == have_all_converged()
     invariant io.write_stdout never failed
@@ -163,15 +167,32 @@ fn run(options: Options) -> Bool {
   all_converged
 }
 
+// Says what's wrong with a frequency, in the form of the other messages about the command line.
+fn complaint(refusal: Refusal) -> Text {
+  match refusal {
+    :not_a_number => "MHZ has to be a number, such as 0.5 or 1e-8"
+    :out_of_limits => "MHZ: has to be positive, from 1e-20 to 1e20"
+    :bad_range(text, problem) => "MHZ: the range \"{text}\" {problem.message}"
+  }
+}
+
 fn main() -> u8 {
   // Without this, a main that did nothing would meet the next claim.
   claim cli.read<Options>.calls.size == 1
 
+  claim after cli.read<Options>(_, _, _, _, _) returned _ { frequency.read_all called }
+  claim before frequency.read_all(arguments) {
+    any cli.read<Options>(_, _, _, _, _) returned options { arguments == options.frequencies }
+  }
+
+  // A bad frequency or range is refused before anything is solved.
+  claim if frequency.read_all failed _ { result == 2 and answer.calls.size == 0 }
+
   // Unless output was lost, every frequency is answered, and the code says whether all converged.
-  claim every cli.read<Options>(_, _, _, _, _) returned options {
+  claim every frequency.read_all(_) returned frequencies {
     if io.write_stdout never failed {
-      answer.calls.size == options.frequencies.size
-        and refinement.refine.calls.size == options.frequencies.size
+      answer.calls.size == frequencies.size
+        and refinement.refine.calls.size == frequencies.size
         and result == if have_all_converged() { 0 } else { 1 }
     } else {
       result == 3 or result == 141
@@ -179,7 +200,11 @@ fn main() -> u8 {
   }
 
   options = cli.read<Options>("dipole") catch e { return cli.report(e) }
-  all_converged = run(options) catch e {
+  frequencies = frequency.read_all(options.frequencies) catch refusal {
+    return io.report(2, "dipole: {system.unquoted_line(complaint(refusal))} (see --help)")
+  }
+
+  all_converged = run(options, frequencies) catch e {
     return if e.reason is :closed { 141 } else { io.report(3, "dipole: output was lost: {e}") }
   }
 

@@ -323,6 +323,18 @@ test "each frequency is refined alone, and one that's unconverged sets the exit 
   })
 }
 
+test "a range prints just what its decimals do" with scenarios {
+  (ranges, decimals) = each(
+    ("0.1:0.3:0.1 0.25 0.31:0.335:0.02", "0.1 0.2 0.3 0.25 0.31 0.33"),
+    ("0.3 3e-1:.3:1 1e6:2e6:1e6", "0.3 0.3 1e6 2e6"),
+  )
+  with_tool(() => {
+    result = run_command("-l 477 -r 0.01 {ranges}")
+    expect result.stdout.count(" MHz: ") == decimals.words().count()
+    expect result == run_command("-l 477 -r 0.01 {decimals}")
+  })
+}
+
 test "a wire that isn't thin gets a warning, even if a low limit lets it converge" with scenarios {
   (arguments, is_warned) =
     each(("-l 1 -r 0.019 144", false), ("-l 1 -r 0.021 144", true), ("-l 2 -r 0.021 300", true))
@@ -353,6 +365,10 @@ test "a bad command line is refused before anything is solved" with scenarios {
     ("-l 10 14", "--radius is needed"),
     ("-l 10 -r 0.001", "too few arguments for MHZ"),
     ("-l 10 -r 0.001 14 -7", "MHZ: has to be positive"),
+    ("-l 10 -r 0.001 14 x", "dipole: MHZ has to be a number, such as 0.5 or 1e-8 (see --help)\n"),
+    ("-l 10.3 -r 0.001 14.1 10:20:0.001", "the range \"10:20:0.001\" gives more than 10,000"),
+    ("-l 10 -r 0.001 14 15:14:1", "the range \"15:14:1\" has a FROM that's above its TO"),
+    ("-l 10 -r 0.001 14 -1:+2:1", "the range \"-1:+2:1\" has to be FROM:TO:STEP"),
     ("-l 10 -r 0.001 -m 0 14", "--min-segment: has to be positive"),
     ("-l 10 -r 0.001 -t 0.01 14", "--tolerance has to be a positive number and its unit"),
   )

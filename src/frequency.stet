@@ -1,0 +1,49 @@
+// The frequencies on the command line, each alone or in a range.
+import ./dipole { Positive }
+import ./fraction { Fraction }
+
+const max_in_range = 10_000
+
+// `typed` is the user's decimal, and `megahertz` is the nearest float to it, which is what's
+// solved.
+pub data Frequency { typed: Fraction, megahertz: Positive }
+
+pub table RangeProblem | message: Str {
+  not_three_numbers    | "has to be FROM:TO:STEP, with three numbers from 1e-20 to 1e20"
+  backward             | "has a FROM that's above its TO"
+  too_many             | "gives more than 10,000 frequencies"
+}
+
+pub type Refusal = not_a_number | out_of_limits | bad_range(text: Text, problem: RangeProblem)
+
+// Returns the frequencies that the arguments stand for, in the order given.
+pub fn read_all(arguments: [Text]) -> List<Frequency> { arguments.flat_map(read) }
+
+fn read(text: Str) -> List<Frequency> {
+  decimals = if text.has(':') {
+    read_range(text) catch problem { fail Refusal.bad_range(text, problem) }
+  } else {
+    if text.to_float() is none { fail Refusal.not_a_number }
+    [fraction.read(text) else fail Refusal.out_of_limits]
+  }
+
+  decimals.map(typed => Frequency { typed, megahertz: typed.nearest_float() })
+}
+
+fn read_range(text: Str) -> List<Fraction> {
+  [some(from), some(to), some(step)] =
+    text.split(':').map(fraction.read) else fail RangeProblem.not_three_numbers
+
+  steps(from, to, step)
+}
+
+fn steps(from: Fraction, to: Fraction, step: Fraction) -> List<Fraction> {
+  if not from.is_at_most(to) { fail RangeProblem.backward }
+  var decimals = List<Fraction>()
+  loop {
+    next = from.add(step.scaled(decimals.size))
+    if not next.is_at_most(to) { return decimals }
+    if decimals.size == max_in_range { fail RangeProblem.too_many }
+    decimals.push(next)
+  }
+}
