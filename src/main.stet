@@ -1,6 +1,6 @@
-// dipole --length METERS --radius METERS MHZ...
+// dipole --length METERS --radius METERS [--line OHMS] MHZ...
 //
-// Prints each frequency's rounds as they're solved, and then its answer.
+// Prints each frequency's rounds as they're solved, and then its answer. A summary may follow.
 import cli
 import io
 import system
@@ -8,8 +8,9 @@ import ./coupling { Segment }
 import ./dipole { Dipole, Positive }
 import ./frequency { Frequency, Refusal }
 import ./moments
-import ./refinement { Criteria }
+import ./refinement { Criteria, Outcome }
 import ./report
+import ./summary
 import ./toeplitz
 import ./tolerance { Tolerance }
 
@@ -18,11 +19,12 @@ type Frequencies = List<Text> where it.size > 0
 // Computes the feed impedance of a center-fed wire dipole, by the method of moments.
 // Exits with 0 if every frequency converged, and with 1 if any didn't.
 data Options {
-  frequencies: Frequencies,            // frequencies in megahertz, or ranges as FROM:TO:STEP
-  length: Positive,                    // the wire's whole length, from tip to tip
-  radius: Positive,                    // the wire's radius, which is half its diameter
+  frequencies: Frequencies,  // frequencies in megahertz, or ranges as FROM:TO:STEP
+  length: Positive,  // the wire's whole length, from tip to tip
+  radius: Positive,  // the wire's radius, which is half its diameter
   tolerance: Tolerance = :percent(2),  // how closely R and X must settle, such as 1% or 0.5ohm
-  min_segment: Positive = 2,           // the shortest segment, as a multiple of the radius
+  min_segment: Positive = 2,  // the shortest segment, as a multiple of the radius
+  line: Positive?,  // the feed line's impedance, for a summary of SWR and resonance
 }
 
 Options is cli.Cli {
@@ -30,7 +32,8 @@ Options is cli.Cli {
   length as "-l --length METERS",
   radius as "-r --radius METERS",
   tolerance as "-t --tolerance AMOUNT",
-  min_segment as "-m --min-segment RADII"
+  min_segment as "-m --min-segment RADII",
+  line as "-z --line OHMS"
 }
 
 // Whatever calls the solver, its segments respect the length, radius and limit on the command line.
@@ -77,8 +80,9 @@ claim before refinement.refine(dipole, criteria, _) {
   }
 }
 
-// Nothing else is printed but the help and blank lines, and nothing is solved without being shown.
-claim never uses Stdout except [answer, print_blank_line, cli.read, cli.report]
+// Nothing else is printed but the help, blank lines and the summary, and nothing is solved without
+// being shown.
+claim never uses Stdout except [answer, print_blank_line, summarize, cli.read, cli.report]
 claim never uses moments.feed_impedance except [answer]
 
 spec fn is_asked_for(options: Options, index: Int, dipole: Dipole) -> Bool {
@@ -96,8 +100,8 @@ spec fn shows_latest_solve(dipole: Dipole, text: [u8]) -> Bool {
     and text == line.bytes
 }
 
-// Prints one frequency's rounds and its answer. Returns true if that converged.
-fn answer(dipole: Dipole, criteria: Criteria) -> Bool {
+// Prints one frequency's rounds and its answer.
+fn answer(dipole: Dipole, criteria: Criteria) -> Outcome {
   claim before refinement.refine(refined, applied, _) {
     identical(refined, dipole) and identical(applied, criteria)
   }
@@ -128,7 +132,7 @@ fn answer(dipole: Dipole, criteria: Criteria) -> Bool {
   claim if succeeds {
     refinement.refine.calls.size == 1
       and last refinement.refine returned outcome
-      and result == (outcome.verdict is :converged)
+      and identical(result, outcome)
   }
 
   io.write_stdout(report.heading(dipole))
@@ -137,13 +141,17 @@ fn answer(dipole: Dipole, criteria: Criteria) -> Bool {
   })
 
   io.write_stdout(report.conclusion(criteria, outcome))
-  outcome.verdict is :converged
+  outcome
 }
 
 fn print_blank_line() {
   claim if succeeds { io.printed() == "\n".bytes }
 
   io.write_stdout("\n")
+}
+
+fn summarize(frequencies: [Frequency], outcomes: [Outcome], line: Positive) {
+  io.write_stdout(report.summary_table(summary.rows(frequencies, outcomes, line), line))
 }
 
 spec fn have_all_converged() -> Bool {
@@ -153,7 +161,7 @@ spec fn have_all_converged() -> Bool {
 // Returns true if every frequency converged.
 fn run(options: Options, frequencies: [Frequency]) -> Bool {
   criteria = Criteria { tolerance: options.tolerance, min_radii: options.min_segment }
-  var all_converged = true
+  var all_converged = true, outcomes = List<Outcome>()
   for index, Frequency { megahertz, .. } in frequencies {
     invariant refinement.refine.calls.size == index and answer.calls.size == index
     invariant all_converged == have_all_converged()
@@ -161,7 +169,14 @@ fn run(options: Options, frequencies: [Frequency]) -> Bool {
 
     if index > 0 { print_blank_line() }
     dipole = Dipole { length: options.length, radius: options.radius, megahertz }
-    if not answer(dipole, criteria) { all_converged = false }
+    outcome = answer(dipole, criteria)
+    if outcome.verdict is not :converged { all_converged = false }
+    outcomes.push(outcome)
+  }
+
+  if options.line is some(line) {
+    print_blank_line()
+    summarize(frequencies, outcomes, line)
   }
 
   all_converged

@@ -357,6 +357,93 @@ test "a decimal that's exactly on a limit is within it" with scenarios {
   })
 }
 
+// Checks that `options` add a blank line and the expected summary, and change nothing else.
+fn check_summary(arguments: Str, options: Str, exit_code: u8, expected: Str) {
+  with_tool(() => {
+    plain = run_command(arguments)
+    expect plain.exit_code == exit_code
+    expect run_command("{options} {arguments}")
+      == CommandResult { exit_code, stdout: "{plain.stdout}\n{expected}" }
+  })
+}
+
+test "a sweep through resonance is summarized" with scenarios {
+  expected = """
+    summary for a line of 50 ohm
+             MHz      R (ohm)      X (ohm)          SWR       answer
+            13.7      65.6949     -44.2425        2.221    converged
+            13.9      68.6452     -23.2640        1.655    converged
+            14.1      71.7243     -2.30915        1.437    converged
+            14.3      74.9391      18.6419        1.654    converged
+            14.5      78.2972      39.6091        2.137    converged
+
+    """
+  check_summary("-l 10.3 -r 0.001 13.7:14.5:0.2", "--line 50", 0, expected)
+}
+
+test "a summary sorts its rows, and has one for a frequency that was typed twice" with scenarios {
+  expected = """
+    summary for a line of 75 ohm
+             MHz      R (ohm)      X (ohm)          SWR       answer
+               7      68.6612     -25.7393        1.444    converged
+            7.14      72.9481      5.94579        1.089    converged
+           7.283      77.5991      38.3162        1.646    converged
+            21.6      103.575     -18.2338        1.466    converged
+            21.7      106.203      2.15739        1.417    converged
+            21.8      109.064      22.5799        1.565    converged
+
+    """
+  check_summary("-l 20.5 -r 0.001 21.6:21.8:0.1 7 7.14 7.283 7.0", "-z 75", 0, expected)
+}
+
+test "a summary of a full-wave dipole, whose reactance falls" with scenarios {
+  expected = """
+    summary for a line of 4500 ohm
+             MHz      R (ohm)      X (ohm)          SWR       answer
+            14.2      4865.10      475.378        1.137    converged
+            14.4      4937.86     -518.762        1.155    converged
+
+    """
+  check_summary("-l 20 -r 0.001 14.2:14.4:0.2", "-z 4500", 0, expected)
+}
+
+test "a summary shows an unconverged row, and finds nothing from it" with scenarios {
+  expected = """
+    summary for a line of 50 ohm
+             MHz      R (ohm)      X (ohm)          SWR       answer
+             128      50.7537     -112.334        6.826    converged
+             130      53.1158     -97.5685        5.403    converged
+             142      69.6359     -10.3433        1.453  unconverged
+             153      89.2112      69.3035        3.099    converged
+             155      93.3417      83.9238        3.637    converged
+             157      97.6749      98.6175         4.22    converged
+
+    """
+  check_summary("-l 1 -r 0.001 -t 1.7% -m 4 128:130:2 142 153:157:2", "-z 50", 1, expected)
+}
+
+test "a summary has the digits of a huge SWR, and dashes where there's no result" with scenarios {
+  expected = """
+    summary for a line of 50 ohm
+             MHz      R (ohm)      X (ohm)          SWR       answer
+            0.06  1.80644e-08 -1.70142e+07    3.205e+20    converged
+               1  5.01789e-06 -1.02085e+06    4.154e+15    converged
+         2000000            -            -            -  unconverged
+
+    """
+  check_summary("-l 0.05 -r 0.0001 0.06 1 2000000", "-z 50", 1, expected)
+}
+
+test "a summary has dashes for a result that no antenna could have" with scenarios {
+  expected = """
+    summary for a line of 50.5 ohm
+             MHz      R (ohm)      X (ohm)          SWR       answer
+             300            -            -            -  unconverged
+
+    """
+  check_summary("-l 0.5 -r 0.5 -m 1e-3 300 300.00000000000000001", "-z 5.050e1", 1, expected)
+}
+
 test "a bad command line is refused before anything is solved" with scenarios {
   (arguments, message) = each(
     ("-l 0 -r 0.001 14", "--length: has to be positive"),
@@ -369,6 +456,7 @@ test "a bad command line is refused before anything is solved" with scenarios {
     ("-l 10.3 -r 0.001 14.1 10:20:0.001", "the range \"10:20:0.001\" gives more than 10,000"),
     ("-l 10 -r 0.001 14 15:14:1", "the range \"15:14:1\" has a FROM that's above its TO"),
     ("-l 10 -r 0.001 14 -1:+2:1", "the range \"-1:+2:1\" has to be FROM:TO:STEP"),
+    ("-l 10 -r 0.001 -z 0 14", "--line: has to be positive"),
     ("-l 10 -r 0.001 -m 0 14", "--min-segment: has to be positive"),
     ("-l 10 -r 0.001 -t 0.01 14", "--tolerance has to be a positive number and its unit"),
   )

@@ -1,8 +1,9 @@
 // The text that the command prints. Each function returns whole lines.
 import printf
 import ./complex { Complex }
-import ./dipole { Dipole }
+import ./dipole { Dipole, Positive }
 import ./refinement { Criteria, Outcome, Rounds, Verdict }
+import ./summary { Load, Row }
 import ./tolerance { Tolerance, floor_for, is_reactance_under_floor, rounds_to_agree }
 
 const thick_wire_warning =
@@ -104,6 +105,25 @@ fn agreement(tolerance: Tolerance, impedances: [Complex]) -> Text {
   } else {
     "R and X both stayed within {tolerance} {span}."
   }
+}
+
+pub fn summary_table(rows: [Row], line: Positive) -> Text {
+  "summary for a line of {line} ohm\n"
+    + columns(["MHz", "R (ohm)", "X (ohm)", "SWR", "answer"])
+    + rows.map(summary_row).join("")
+}
+
+fn summary_row(entry: Row) -> Text {
+  megahertz: List<Text> = ["{entry.frequency.megahertz}"]
+  match entry.answer {
+    :converged(load) => columns(megahertz + load_cells(load) + ["converged"])
+    :unconverged(load) => columns(megahertz + load_cells(load) + ["unconverged"])
+  }
+}
+
+fn load_cells(load: Load?) -> List<Text> {
+  some(Load { impedance, swr }) = load else return ["-", "-", "-"]
+  [precise(impedance.re), precise(impedance.im), rough(swr)]
 }
 
 fn columns(cells: [Text]) -> Text { cells.map(cell => cell.pad_start(12)).join(" ") + "\n" }
