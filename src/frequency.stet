@@ -47,3 +47,8 @@ fn steps(from: Fraction, to: Fraction, step: Fraction) -> List<Fraction> {
     decimals.push(next)
   }
 }
+
+// Says that `higher` is at most 2% above this frequency, in the decimals that were typed.
+pub fn Frequency.is_close_to(self, higher: Frequency) -> Bool {
+  higher.typed.scaled(100).is_at_most(@typed.scaled(102))
+}

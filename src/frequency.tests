@@ -44,3 +44,10 @@ test "a range gives the floats that typing its decimals would" (
   expect floats("{from}e{exponent}:{to}e{exponent}:{step}e{exponent}")
     == List.filled_by(count, i => "{from + i * step}e{exponent}".to_float() else panic("a number"))
 }
+
+test "exactly 2% above is close, and any more isn't" (digits: Digits, exponent: Exponent) {
+  lower = read("{digits}e{exponent}")[0]
+  hundredths = i128(digits) * 102
+  expect lower.is_close_to(read("{hundredths}e{exponent - 2}")[0])
+  expect not lower.is_close_to(read("{hundredths}.00000000000000000001e{exponent - 2}")[0])
+}

@@ -151,7 +151,8 @@ fn print_blank_line() {
 }
 
 fn summarize(frequencies: [Frequency], outcomes: [Outcome], line: Positive) {
-  io.write_stdout(report.summary_table(summary.rows(frequencies, outcomes, line), line))
+  rows = summary.rows(frequencies, outcomes, line)
+  io.write_stdout(report.summary_table(rows, line) + report.summary_findings(rows))
 }
 
 spec fn have_all_converged() -> Bool {

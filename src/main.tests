@@ -376,6 +376,8 @@ test "a sweep through resonance is summarized" with scenarios {
             14.1      71.7243     -2.30915        1.437    converged
             14.3      74.9391      18.6419        1.654    converged
             14.5      78.2972      39.6091        2.137    converged
+    lowest SWR: 1.437 at 14.1 MHz
+    resonance: between 14.1 and 14.3 MHz, near 14.1220
 
     """
   check_summary("-l 10.3 -r 0.001 13.7:14.5:0.2", "--line 50", 0, expected)
@@ -391,6 +393,10 @@ test "a summary sorts its rows, and has one for a frequency that was typed twice
             21.6      103.575     -18.2338        1.466    converged
             21.7      106.203      2.15739        1.417    converged
             21.8      109.064      22.5799        1.565    converged
+    lowest SWR: 1.089 at 7.14 MHz
+    resonance: between 7 and 7.14 MHz, near 7.11373
+    antiresonance: between 7.283 and 21.6 MHz
+    resonance: between 21.6 and 21.7 MHz, near 21.6894
 
     """
   check_summary("-l 20.5 -r 0.001 21.6:21.8:0.1 7 7.14 7.283 7.0", "-z 75", 0, expected)
@@ -402,6 +408,8 @@ test "a summary of a full-wave dipole, whose reactance falls" with scenarios {
              MHz      R (ohm)      X (ohm)          SWR       answer
             14.2      4865.10      475.378        1.137    converged
             14.4      4937.86     -518.762        1.155    converged
+    lowest SWR: 1.137 at 14.2 MHz
+    antiresonance: between 14.2 and 14.4 MHz, near 14.2956
 
     """
   check_summary("-l 20 -r 0.001 14.2:14.4:0.2", "-z 4500", 0, expected)
@@ -417,6 +425,9 @@ test "a summary shows an unconverged row, and finds nothing from it" with scenar
              153      89.2112      69.3035        3.099    converged
              155      93.3417      83.9238        3.637    converged
              157      97.6749      98.6175         4.22    converged
+    lowest SWR: 3.099 at 153 MHz
+    resonance: none found
+    left out: 1 unconverged
 
     """
   check_summary("-l 1 -r 0.001 -t 1.7% -m 4 128:130:2 142 153:157:2", "-z 50", 1, expected)
@@ -429,6 +440,9 @@ test "a summary has the digits of a huge SWR, and dashes where there's no result
             0.06  1.80644e-08 -1.70142e+07    3.205e+20    converged
                1  5.01789e-06 -1.02085e+06    4.154e+15    converged
          2000000            -            -            -  unconverged
+    lowest SWR: 4.154e+15 at 1 MHz
+    resonance: none found
+    left out: 1 unconverged
 
     """
   check_summary("-l 0.05 -r 0.0001 0.06 1 2000000", "-z 50", 1, expected)
@@ -439,6 +453,9 @@ test "a summary has dashes for a result that no antenna could have" with scenari
     summary for a line of 50.5 ohm
              MHz      R (ohm)      X (ohm)          SWR       answer
              300            -            -            -  unconverged
+    lowest SWR: none found
+    resonance: none found
+    left out: 1 unconverged
 
     """
   check_summary("-l 0.5 -r 0.5 -m 1e-3 300 300.00000000000000001", "-z 5.050e1", 1, expected)

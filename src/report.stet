@@ -2,6 +2,7 @@
 import printf
 import ./complex { Complex }
 import ./dipole { Dipole, Positive }
+import ./findings { Resonance }
 import ./refinement { Criteria, Outcome, Rounds, Verdict }
 import ./summary { Load, Row }
 import ./tolerance { Tolerance, floor_for, is_reactance_under_floor, rounds_to_agree }
@@ -114,10 +115,9 @@ pub fn summary_table(rows: [Row], line: Positive) -> Text {
 }
 
 fn summary_row(entry: Row) -> Text {
-  megahertz: List<Text> = ["{entry.frequency.megahertz}"]
   match entry.answer {
-    :converged(load) => columns(megahertz + load_cells(load) + ["converged"])
-    :unconverged(load) => columns(megahertz + load_cells(load) + ["unconverged"])
+    :converged(load) => columns([megahertz(entry)] + load_cells(load) + ["converged"])
+    :unconverged(load) => columns([megahertz(entry)] + load_cells(load) + ["unconverged"])
   }
 }
 
@@ -125,6 +125,28 @@ fn load_cells(load: Load?) -> List<Text> {
   some(Load { impedance, swr }) = load else return ["-", "-", "-"]
   [precise(impedance.re), precise(impedance.im), rough(swr)]
 }
+
+pub fn summary_findings(rows: [Row]) -> Text {
+  resonances = findings.resonances(rows).map(resonance => resonance_line(rows, resonance))
+  left_out = findings.unconverged_count(rows)
+  lowest_line(rows)
+    + (if resonances.is_empty() { "resonance: none found\n" } else { resonances.join("") })
+    + (if left_out == 0 { "" } else { "left out: {left_out} unconverged\n" })
+}
+
+fn lowest_line(rows: [Row]) -> Text {
+  lowest = findings.lowest_swr(rows) else return "lowest SWR: none found\n"
+  "lowest SWR: {rough(lowest.swr)} at {megahertz(rows[lowest.at])} MHz\n"
+}
+
+fn resonance_line(rows: [Row], resonance: Resonance) -> Text {
+  kind = if resonance.is_rising { "resonance" } else { "antiresonance" }
+  (from, to) = (megahertz(rows[resonance.lower]), megahertz(rows[resonance.lower + 1]))
+  near = if resonance.near is some(zero) { ", near {precise(zero)}" } else { "" }
+  "{kind}: between {from} and {to} MHz{near}\n"
+}
+
+fn megahertz(entry: Row) -> Text { "{entry.frequency.megahertz}" }
 
 fn columns(cells: [Text]) -> Text { cells.map(cell => cell.pad_start(12)).join(" ") + "\n" }
 

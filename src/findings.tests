@@ -1,0 +1,52 @@
+// These rows are made up, to reach the ties and zeros that a solver seldom gives.
+import ./complex { Complex }
+import ./frequency
+import ./summary { Answer, Load }
+
+fn load(reactance: F64, swr: F64) -> Load {
+  Load { impedance: Complex { re: 50, im: reactance }, swr }
+}
+
+fn with_x(reactance: F64) -> Answer { :converged(load(reactance, 1)) }
+
+fn with_swr(swr: F64) -> Answer { :converged(load(0, swr)) }
+
+fn rows_at(megahertz: Str, answers: [Answer]) -> List<Row> {
+  frequencies = frequency.read_all(megahertz.words().map(word => "{word}")) catch _ {
+    panic("they're frequencies")
+  }
+
+  List.filled_by(answers.size, i => Row { frequency: frequencies[i], answer: answers[i] })
+}
+
+test "a tie for the lowest SWR goes to the lower frequency, but only if it's exact" {
+  expect lowest_swr(rows_at("1 2 3", [3.0, 1.5, 1.5].map(with_swr))) == Lowest { at: 1, swr: 1.5 }
+  expect lowest_swr(rows_at("1 2", [1.50001, 1.5].map(with_swr))) == Lowest { at: 1, swr: 1.5 }
+}
+
+test "an unconverged row never has the lowest SWR" {
+  answer: Answer = each(:unconverged(load(0, 1)), :unconverged(none))
+  expect lowest_swr(rows_at("1", [answer])) is none
+  expect lowest_swr(rows_at("1 2", [answer, with_swr(9)])) == Lowest { at: 1, swr: 9 }
+}
+
+test "a resonance is only given a frequency if its rows are close" {
+  expect resonances(rows_at("100 102 104.05", [-1.0, 3.0, -1.0].map(with_x))) == [
+    Resonance { lower: 0, is_rising: true, near: 100.5 },
+    Resonance { lower: 1, is_rising: false, near: none },
+  ]
+}
+
+test "a reactance of zero isn't negative" {
+  zero = each(0.0, -0.0)
+  expect resonances(rows_at("100 101 102", [1.0, zero, 1.0].map(with_x))) == []
+  expect resonances(rows_at("100 101 102", [-1.0, zero, -1.0].map(with_x))) == [
+    Resonance { lower: 0, is_rising: true, near: 101 },
+    Resonance { lower: 1, is_rising: false, near: 101 },
+  ]
+}
+
+test "a resonance never rests on an unconverged row, or reaches across one" {
+  answer: Answer = each(:unconverged(load(-1, 1)), :unconverged(load(1, 1)), :unconverged(none))
+  expect resonances(rows_at("100 100.5 101", [with_x(-1), answer, with_x(1)])) == []
+}
