@@ -50,3 +50,19 @@ test "a resonance never rests on an unconverged row, or reaches across one" {
   answer: Answer = each(:unconverged(load(-1, 1)), :unconverged(load(1, 1)), :unconverged(none))
   expect resonances(rows_at("100 100.5 101", [with_x(-1), answer, with_x(1)])) == []
 }
+
+test "a band takes in an SWR that's exactly the limit, but not one that rounds to it" {
+  expect bands(rows_at("100 101 102 103", [2.0, 2.0, 2.00001, 1.0].map(with_swr)), 2)
+    == [Band { first: 0, last: 1 }, Band { first: 3, last: 3 }]
+}
+
+test "a band ends where the next row isn't close, however wide it is by then" {
+  expect bands(rows_at("100 102 104.04 106.13", [1.0, 1.0, 1.0, 1.0].map(with_swr)), 2)
+    == [Band { first: 0, last: 2 }, Band { first: 3, last: 3 }]
+}
+
+test "a band never holds an unconverged row, or reaches across one" {
+  answer: Answer = each(:unconverged(load(0, 1)), :unconverged(none))
+  expect bands(rows_at("100 100.5 101", [with_swr(1), answer, with_swr(1)]), 2)
+    == [Band { first: 0, last: 0 }, Band { first: 2, last: 2 }]
+}

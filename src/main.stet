@@ -1,4 +1,4 @@
-// dipole --length METERS --radius METERS [--line OHMS] MHZ...
+// dipole --length METERS --radius METERS [--line OHMS [--max-swr RATIO]] MHZ...
 //
 // Prints each frequency's rounds as they're solved, and then its answer. A summary may follow.
 import cli
@@ -15,9 +15,13 @@ import ./toeplitz
 import ./tolerance { Tolerance }
 
 type Frequencies = List<Text> where it.size > 0
+type MaxSwr = F64 where 1 < it <= 1e20, "has to be over 1, and at most 1e20"
+
+const default_max_swr = 2.0
 
 // Computes the feed impedance of a center-fed wire dipole, by the method of moments.
 // Exits with 0 if every frequency converged, and with 1 if any didn't.
+// To sweep a band and see how it loads a 50 ohm line: dipole -l 10.3 -r 0.001 -z 50 14:14.35:0.01
 data Options {
   frequencies: Frequencies,  // frequencies in megahertz, or ranges as FROM:TO:STEP
   length: Positive,  // the wire's whole length, from tip to tip
@@ -25,7 +29,8 @@ data Options {
   tolerance: Tolerance = :percent(2),  // how closely R and X must settle, such as 1% or 0.5ohm
   min_segment: Positive = 2,  // the shortest segment, as a multiple of the radius
   line: Positive?,  // the feed line's impedance, for a summary of SWR and resonance
-}
+  max_swr: MaxSwr?,  // the highest SWR in the summary's matched bands (2 by default)
+} where max_swr is none or line is not none, "--max-swr needs --line"
 
 Options is cli.Cli {
   frequencies as "MHZ",
@@ -33,7 +38,8 @@ Options is cli.Cli {
   radius as "-r --radius METERS",
   tolerance as "-t --tolerance AMOUNT",
   min_segment as "-m --min-segment RADII",
-  line as "-z --line OHMS"
+  line as "-z --line OHMS",
+  max_swr as "-s --max-swr RATIO"
 }
 
 // Whatever calls the solver, its segments respect the length, radius and limit on the command line.
@@ -150,9 +156,9 @@ fn print_blank_line() {
   io.write_stdout("\n")
 }
 
-fn summarize(frequencies: [Frequency], outcomes: [Outcome], line: Positive) {
+fn summarize(frequencies: [Frequency], outcomes: [Outcome], line: Positive, max_swr: F64) {
   rows = summary.rows(frequencies, outcomes, line)
-  io.write_stdout(report.summary_table(rows, line) + report.summary_findings(rows))
+  io.write_stdout(report.summary_table(rows, line) + report.summary_findings(rows, max_swr))
 }
 
 spec fn have_all_converged() -> Bool {
@@ -177,7 +183,7 @@ fn run(options: Options, frequencies: [Frequency]) -> Bool {
 
   if options.line is some(line) {
     print_blank_line()
-    summarize(frequencies, outcomes, line)
+    summarize(frequencies, outcomes, line, options.max_swr else default_max_swr)
   }
 
   all_converged

@@ -378,6 +378,7 @@ test "a sweep through resonance is summarized" with scenarios {
             14.5      78.2972      39.6091        2.137    converged
     lowest SWR: 1.437 at 14.1 MHz
     resonance: between 14.1 and 14.3 MHz, near 14.1220
+    SWR at most 2: from 13.9 to 14.3 MHz
 
     """
   check_summary("-l 10.3 -r 0.001 13.7:14.5:0.2", "--line 50", 0, expected)
@@ -397,9 +398,17 @@ test "a summary sorts its rows, and has one for a frequency that was typed twice
     resonance: between 7 and 7.14 MHz, near 7.11373
     antiresonance: between 7.283 and 21.6 MHz
     resonance: between 21.6 and 21.7 MHz, near 21.6894
+    SWR at most 1.9: from 7 to 7.14 MHz
+    SWR at most 1.9: at 7.283 MHz
+    SWR at most 1.9: from 21.6 to 21.8 MHz
 
     """
-  check_summary("-l 20.5 -r 0.001 21.6:21.8:0.1 7 7.14 7.283 7.0", "-z 75", 0, expected)
+  check_summary(
+    "-l 20.5 -r 0.001 21.6:21.8:0.1 7 7.14 7.283 7.0",
+    "-z 75 --max-swr 1.9",
+    0,
+    expected,
+  )
 }
 
 test "a summary of a full-wave dipole, whose reactance falls" with scenarios {
@@ -410,9 +419,10 @@ test "a summary of a full-wave dipole, whose reactance falls" with scenarios {
             14.4      4937.86     -518.762        1.155    converged
     lowest SWR: 1.137 at 14.2 MHz
     antiresonance: between 14.2 and 14.4 MHz, near 14.2956
+    SWR at most 1.1: none found
 
     """
-  check_summary("-l 20 -r 0.001 14.2:14.4:0.2", "-z 4500", 0, expected)
+  check_summary("-l 20 -r 0.001 14.2:14.4:0.2", "-z 4500 -s 1.1", 0, expected)
 }
 
 test "a summary shows an unconverged row, and finds nothing from it" with scenarios {
@@ -427,10 +437,12 @@ test "a summary shows an unconverged row, and finds nothing from it" with scenar
              157      97.6749      98.6175         4.22    converged
     lowest SWR: 3.099 at 153 MHz
     resonance: none found
+    SWR at most 6: at 130 MHz
+    SWR at most 6: from 153 to 157 MHz
     left out: 1 unconverged
 
     """
-  check_summary("-l 1 -r 0.001 -t 1.7% -m 4 128:130:2 142 153:157:2", "-z 50", 1, expected)
+  check_summary("-l 1 -r 0.001 -t 1.7% -m 4 128:130:2 142 153:157:2", "-z 50 -s 6", 1, expected)
 }
 
 test "a summary has the digits of a huge SWR, and dashes where there's no result" with scenarios {
@@ -442,6 +454,7 @@ test "a summary has the digits of a huge SWR, and dashes where there's no result
          2000000            -            -            -  unconverged
     lowest SWR: 4.154e+15 at 1 MHz
     resonance: none found
+    SWR at most 2: none found
     left out: 1 unconverged
 
     """
@@ -455,6 +468,7 @@ test "a summary has dashes for a result that no antenna could have" with scenari
              300            -            -            -  unconverged
     lowest SWR: none found
     resonance: none found
+    SWR at most 2: none found
     left out: 1 unconverged
 
     """
@@ -474,6 +488,12 @@ test "a bad command line is refused before anything is solved" with scenarios {
     ("-l 10 -r 0.001 14 15:14:1", "the range \"15:14:1\" has a FROM that's above its TO"),
     ("-l 10 -r 0.001 14 -1:+2:1", "the range \"-1:+2:1\" has to be FROM:TO:STEP"),
     ("-l 10 -r 0.001 -z 0 14", "--line: has to be positive"),
+    ("-l 10.3 -r 0.001 -s 1.5 14:14.2:0.1", "--max-swr needs --line"),
+    ("-l 10 -r 0.001 -s 2 14", "--max-swr needs --line"),
+    ("-l 10 -r 0.001 -z 50 -s 1 14", "--max-swr: has to be over 1"),
+    ("-l 10 -r 0.001 -z 50 -s -3 14", "--max-swr: has to be over 1"),
+    ("-l 10 -r 0.001 -z 50 -s 2e20 14", "--max-swr: has to be over 1, and at most 1e20"),
+    ("-l 10 -r 0.001 -z 50 -s nan 14", "--max-swr has to be a number"),
     ("-l 10 -r 0.001 -m 0 14", "--min-segment: has to be positive"),
     ("-l 10 -r 0.001 -t 0.01 14", "--tolerance has to be a positive number and its unit"),
   )

@@ -2,7 +2,7 @@
 import printf
 import ./complex { Complex }
 import ./dipole { Dipole, Positive }
-import ./findings { Resonance }
+import ./findings { Band, Resonance }
 import ./refinement { Criteria, Outcome, Rounds, Verdict }
 import ./summary { Load, Row }
 import ./tolerance { Tolerance, floor_for, is_reactance_under_floor, rounds_to_agree }
@@ -126,11 +126,13 @@ fn load_cells(load: Load?) -> List<Text> {
   [precise(impedance.re), precise(impedance.im), rough(swr)]
 }
 
-pub fn summary_findings(rows: [Row]) -> Text {
+pub fn summary_findings(rows: [Row], max_swr: F64) -> Text {
   resonances = findings.resonances(rows).map(resonance => resonance_line(rows, resonance))
+  bands = findings.bands(rows, max_swr).map(band => band_line(rows, band, max_swr))
   left_out = findings.unconverged_count(rows)
   lowest_line(rows)
     + (if resonances.is_empty() { "resonance: none found\n" } else { resonances.join("") })
+    + (if bands.is_empty() { "SWR at most {max_swr}: none found\n" } else { bands.join("") })
     + (if left_out == 0 { "" } else { "left out: {left_out} unconverged\n" })
 }
 
@@ -144,6 +146,12 @@ fn resonance_line(rows: [Row], resonance: Resonance) -> Text {
   (from, to) = (megahertz(rows[resonance.lower]), megahertz(rows[resonance.lower + 1]))
   near = if resonance.near is some(zero) { ", near {precise(zero)}" } else { "" }
   "{kind}: between {from} and {to} MHz{near}\n"
+}
+
+fn band_line(rows: [Row], band: Band, max_swr: F64) -> Text {
+  (from, to) = (megahertz(rows[band.first]), megahertz(rows[band.last]))
+  span = if band.first == band.last { "at {from}" } else { "from {from} to {to}" }
+  "SWR at most {max_swr}: {span} MHz\n"
 }
 
 fn megahertz(entry: Row) -> Text { "{entry.frequency.megahertz}" }

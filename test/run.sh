@@ -23,6 +23,8 @@ expect_text out '^converged: Z = 73.3143 + j8.16561 ohm$'
 
 expect_exit 0 --help
 expect_text out usage
+expect_text out 'To sweep a band'
+expect_text out 'FROM:TO:STEP'
 
 expect_exit 2 --length 10.3 --radius 0 14.2
 expect_text err 'has to be positive'
