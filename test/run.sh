@@ -35,6 +35,15 @@ expect_text out '^ *32768 '
 expect_text out '^unconverged: Z = '
 expect_text out 'needs 65536 segments, which would be shorter than the limit of 2 radii'
 
+# The longest range that's allowed, and one that's a step longer.
+expect_exit 0 --length 10.3 --radius 0.001 --line 50 13.5001:14.5:0.0001
+[ "$(grep -c ' converged$' out)" = 10000 ] || { echo "the summary doesn't have 10,000 rows"; exit 1; }
+expect_text out '^14.5 MHz: '
+expect_text out '^resonance: between 14.122 and 14.1221 MHz, near 14.1220$'
+
+expect_exit 2 --length 10.3 --radius 0.001 --line 50 13.5:14.5:0.0001
+expect_text err '"13.5:14.5:0.0001" gives more than 10,000'
+
 if [ -w /dev/full ]; then
   code=0
   "$PROGRAM" --length 10.3 --radius 0.001 14.2 > /dev/full 2> err || code=$?
