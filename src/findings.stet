@@ -1,4 +1,5 @@
 // What a summary's rows show. They're in rising order, and each finding gives their positions.
+import ./frequency { are_close }
 import ./summary { Row }
 
 // X changes sign between the row at `lower` and the next. `near` is in megahertz.
@@ -11,8 +12,19 @@ pub data Lowest { at: Int, swr: F64 }
 pub data Band { first: Int, last: Int }
 
 pub fn lowest_swr(rows: [Row]) -> Lowest? {
+  // It's a converged row's own SWR, and there's one if any row converged.
+  claim if result is some(lowest) { has_swr(rows, lowest.at, lowest.swr) }
+  claim every i, row in rows {
+    if row.answer is :converged(load) { result is some(lowest) and beats(lowest, i, load.swr) }
+  }
+
   var lowest: Lowest? = none
   for at, row in rows {
+    invariant if lowest is some(best) { best.at < at and has_swr(rows, best.at, best.swr) }
+    invariant every i in 0..at {
+      if rows[i].answer is :converged(load) { lowest is some(best) and beats(best, i, load.swr) }
+    }
+
     :converged(load) = row.answer else continue
     if lowest is some(best) and best.swr <= load.swr { continue }
     lowest = Lowest { at, swr: load.swr }
@@ -21,9 +33,32 @@ pub fn lowest_swr(rows: [Row]) -> Lowest? {
   lowest
 }
 
+spec fn has_swr(rows: [Row], at: Int, swr: F64) -> Bool {
+  0 <= at < rows.size and rows[at].answer is :converged(load) and load.swr == swr
+}
+
+spec fn beats(lowest: Lowest, at: Int, swr: F64) -> Bool {
+  lowest.swr < swr or (lowest.swr == swr and lowest.at <= at)
+}
+
 pub fn resonances(rows: [Row]) -> List<Resonance> {
+  // Each is between adjacent rows that both converged, and none is left out or given twice.
+  claim every resonance in result { is_resonance(rows, resonance) }
+  claim every i in 0..rows.size - 1 {
+    if changes_sign(rows, i) { result.any(resonance => resonance.lower == i) }
+  }
+
+  claim every i in 1..result.size { result[i - 1].lower < result[i].lower }
+
   var found = List<Resonance>()
   for lower in 0..rows.size - 1 {
+    invariant every resonance in found { resonance.lower < lower and is_resonance(rows, resonance) }
+    invariant every i in 0..lower {
+      if changes_sign(rows, i) { found.any(resonance => resonance.lower == i) }
+    }
+
+    invariant every i in 1..found.size { found[i - 1].lower < found[i].lower }
+
     if resonance_above(rows, lower) is some(resonance) { found.push(resonance) }
   }
 
@@ -41,9 +76,40 @@ fn resonance_above(rows: [Row], lower: Int) -> Resonance? {
   Resonance { lower, is_rising: x_below < 0, near: if from.is_close_to(to) { zero } else { none } }
 }
 
+spec fn changes_sign(rows: [Row], lower: Int) -> Bool {
+  0 <= lower < rows.size - 1
+    and rows[lower].answer is :converged(below)
+    and rows[lower + 1].answer is :converged(above)
+    and (below.impedance.im < 0) != (above.impedance.im < 0)
+}
+
+spec fn is_resonance(rows: [Row], resonance: Resonance) -> Bool {
+  lower = resonance.lower
+  changes_sign(rows, lower)
+    and resonance.is_rising == (rows[lower].answer is :converged(below) and below.impedance.im < 0)
+    and (resonance.near is not none) == are_close(rows[lower].frequency, rows[lower + 1].frequency)
+}
+
 pub fn bands(rows: [Row], max_swr: F64) -> List<Band> {
+  // Each is a run that can't be extended, no row that qualifies is left out, and none overlap.
+  claim every band in result { is_band(rows, max_swr, band) }
+  claim every i in 0..rows.size {
+    if qualifies(rows, max_swr, i) { result.any(band => band.first <= i <= band.last) }
+  }
+
+  claim every i in 1..result.size { result[i - 1].last < result[i].first }
+
   var found = List<Band>(), first = 0
   for at, row in rows {
+    invariant 0 <= first <= at and not are_joined(rows, max_swr, first - 1)
+    invariant every i in first..at { are_joined(rows, max_swr, i) }
+    invariant every band in found { band.last < first and is_band(rows, max_swr, band) }
+    invariant every i in 0..first {
+      if qualifies(rows, max_swr, i) { found.any(band => band.first <= i <= band.last) }
+    }
+
+    invariant every i in 1..found.size { found[i - 1].last < found[i].first }
+
     if not is_matched(row, max_swr) {
       first = at + 1
     } else if not continues_band(rows, at + 1, max_swr) {
@@ -66,4 +132,30 @@ fn continues_band(rows: [Row], next: Int, max_swr: F64) -> Bool {
     and rows[next - 1].frequency.is_close_to(rows[next].frequency)
 }
 
+spec fn qualifies(rows: [Row], max_swr: F64, at: Int) -> Bool {
+  0 <= at < rows.size and rows[at].answer is :converged(load) and load.swr <= max_swr
+}
+
+spec fn are_joined(rows: [Row], max_swr: F64, lower: Int) -> Bool {
+  qualifies(rows, max_swr, lower)
+    and qualifies(rows, max_swr, lower + 1)
+    and are_close(rows[lower].frequency, rows[lower + 1].frequency)
+}
+
+spec fn is_band(rows: [Row], max_swr: F64, band: Band) -> Bool {
+  band.first <= band.last
+    and qualifies(rows, max_swr, band.last)
+    and not are_joined(rows, max_swr, band.first - 1)
+    and not are_joined(rows, max_swr, band.last)
+    and every i in band.first..band.last { are_joined(rows, max_swr, i) }
+}
+
 pub fn unconverged_count(rows: [Row]) -> Int { rows.count(row => row.answer is :unconverged(_)) }
+
+// Whatever the rules above are, no finding rests on an unconverged row or reaches across one.
+pub proof fn unconverged_row_is_in_no_finding(rows: [Row], max_swr: F64, at: Int) {
+  require 0 <= at < rows.size, rows[at].answer is :unconverged(_)
+  claim if lowest_swr(rows) is some(lowest) { lowest.at != at }
+  claim every resonance in resonances(rows) { not (resonance.lower <= at <= resonance.lower + 1) }
+  claim every band in bands(rows, max_swr) { not (band.first <= at <= band.last) }
+}

@@ -15,6 +15,20 @@ pub data Row { frequency: Frequency, answer: Answer }
 // Returns a row for each distinct frequency, in rising order. Frequency i gave `outcomes[i]`.
 pub fn rows(frequencies: [Frequency], outcomes: [Outcome], line: Positive) -> List<Row> {
   require outcomes.size == frequencies.size
+  claim every i in 1..result.size {
+    result[i - 1].frequency.megahertz < result[i].frequency.megahertz
+  }
+
+  // Each row has its own frequency's answer, and no frequency is left out.
+  claim every row in result {
+    any i in 0..frequencies.size {
+      row.frequency == frequencies[i] and stands_for(row.answer, outcomes[i])
+    }
+  }
+
+  claim every frequency in frequencies {
+    result.any(row => row.frequency.megahertz == frequency.megahertz)
+  }
 
   var sorted = List.filled_by(frequencies.size, i => {
     Row { frequency: frequencies[i], answer: answer_for(outcomes[i], line) }
@@ -25,7 +39,20 @@ pub fn rows(frequencies: [Frequency], outcomes: [Outcome], line: Positive) -> Li
   sorted
 }
 
+// An answer only counts as converged if refining converged, and its impedance is the last round's.
+spec fn stands_for(answer: Answer, outcome: Outcome) -> Bool {
+  latest = outcome.rounds.impedances.last()
+  match answer {
+    :converged(load) => outcome.verdict is :converged and identical(latest, some(load.impedance))
+    :unconverged(some(load)) =>
+      outcome.verdict is :stopped(_, _) and identical(latest, some(load.impedance))
+    :unconverged(none) => outcome.verdict is :unphysical or latest is none
+  }
+}
+
 fn answer_for(outcome: Outcome, line: Positive) -> Answer {
+  claim stands_for(result, outcome)
+
   if outcome.verdict is :unphysical { return :unconverged(none) }
   impedance = outcome.rounds.impedances.last() else return :unconverged(none)
   load = Load { impedance, swr: swr.of(impedance, line) }
