@@ -86,6 +86,18 @@ claim before refinement.refine(dipole, criteria, _) {
   }
 }
 
+// A summary comes after every answer. It's of just those, with the command line's line and limit.
+claim before summarize(frequencies, outcomes, line, max_swr) {
+  any cli.read<Options>(_, _, _, _, _) returned options {
+    options.line == line
+      and max_swr == (options.max_swr else 2)
+      and last frequency.read_all returned typed
+      and identical(frequencies, typed[..])
+      and outcomes.size == frequencies.size
+      and are_refined(outcomes)
+  }
+}
+
 // Nothing else is printed but the help, blank lines and the summary, and nothing is solved without
 // being shown.
 claim never uses Stdout except [answer, print_blank_line, summarize, cli.read, cli.report]
@@ -97,6 +109,12 @@ spec fn is_asked_for(options: Options, index: Int, dipole: Dipole) -> Bool {
     and last frequency.read_all(arguments) returned frequencies
     and arguments == options.frequencies
     and frequencies.get(index)?.megahertz == dipole.megahertz
+}
+
+// Says that these are the outcomes of all the refining so far, in order.
+spec fn are_refined(outcomes: [Outcome]) -> Bool {
+  refinement.refine.calls.size == outcomes.size
+    and every i, outcome in outcomes { identical(refinement.refine.calls[i].result, some(outcome)) }
 }
 
 // Says that `text` is the row for the count and the impedance of the solve that just ended.
@@ -157,6 +175,28 @@ fn print_blank_line() {
 }
 
 fn summarize(frequencies: [Frequency], outcomes: [Outcome], line: Positive, max_swr: F64) {
+  claim before summary.rows(solved, results, ohms) {
+    identical(solved, frequencies) and identical(results, outcomes) and ohms == line
+  }
+
+  // The table and the findings are of those rows, and they're all that it prints.
+  claim before report.summary_table(shown, ohms) {
+    last summary.rows returned rows and identical(shown, rows[..]) and ohms == line
+  }
+
+  claim before report.summary_findings(searched, limit) {
+    last summary.rows returned rows and identical(searched, rows[..]) and identical(limit, max_swr)
+  }
+
+  claim before io.write_stdout(text) {
+    last report.summary_table returned top
+      and last report.summary_findings returned bottom
+      and text == top.bytes + bottom.bytes
+  }
+
+  claim never uses Stdout except [io.write_stdout]
+  claim if succeeds { io.write_stdout.calls.size == 1 }
+
   rows = summary.rows(frequencies, outcomes, line)
   io.write_stdout(report.summary_table(rows, line) + report.summary_findings(rows, max_swr))
 }
@@ -167,12 +207,17 @@ spec fn have_all_converged() -> Bool {
 
 // Returns true if every frequency converged.
 fn run(options: Options, frequencies: [Frequency]) -> Bool {
+  claim if succeeds {
+    summarize.calls.size == if options.line is none { 0 } else { 1 }
+  }
+
   criteria = Criteria { tolerance: options.tolerance, min_radii: options.min_segment }
   var all_converged = true, outcomes = List<Outcome>()
   for index, Frequency { megahertz, .. } in frequencies {
     invariant refinement.refine.calls.size == index and answer.calls.size == index
     invariant all_converged == have_all_converged()
     invariant io.write_stdout never failed
+    invariant are_refined(outcomes)
 
     if index > 0 { print_blank_line() }
     dipole = Dipole { length: options.length, radius: options.radius, megahertz }
