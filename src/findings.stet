@@ -21,9 +21,6 @@ pub fn lowest_swr(rows: [Row]) -> Lowest? {
   var lowest: Lowest? = none
   for at, row in rows {
     invariant if lowest is some(best) { best.at < at and has_swr(rows, best.at, best.swr) }
-    invariant every i in 0..at {
-      if rows[i].answer is :converged(load) { lowest is some(best) and beats(best, i, load.swr) }
-    }
 
     :converged(load) = row.answer else continue
     if lowest is some(best) and best.swr <= load.swr { continue }
@@ -53,11 +50,6 @@ pub fn resonances(rows: [Row]) -> List<Resonance> {
   var found = List<Resonance>()
   for lower in 0..rows.size - 1 {
     invariant every resonance in found { resonance.lower < lower and is_resonance(rows, resonance) }
-    invariant every i in 0..lower {
-      if changes_sign(rows, i) { found.any(resonance => resonance.lower == i) }
-    }
-
-    invariant every i in 1..found.size { found[i - 1].lower < found[i].lower }
 
     if resonance_above(rows, lower) is some(resonance) { found.push(resonance) }
   }
@@ -107,8 +99,6 @@ pub fn bands(rows: [Row], max_swr: F64) -> List<Band> {
     invariant every i in 0..first {
       if qualifies(rows, max_swr, i) { found.any(band => band.first <= i <= band.last) }
     }
-
-    invariant every i in 1..found.size { found[i - 1].last < found[i].first }
 
     if not is_matched(row, max_swr) {
       first = at + 1

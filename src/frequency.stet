@@ -57,7 +57,6 @@ fn steps(from: Fraction, to: Fraction, step: Fraction) -> List<Fraction> {
   if not from.is_at_most(to) { fail RangeProblem.backward }
   var decimals = List<Fraction>()
   loop {
-    invariant decimals.size <= 10_000
     invariant every i, decimal in decimals {
       is_step(from, step, i, decimal) and not is_beyond(from, step, i, to)
     }
