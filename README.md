@@ -39,6 +39,41 @@ Build it with `stet release -o out/dipole`. Lengths are in meters, and frequenci
 Each round takes four times as long as the one before. 8,192 segments take about 0.2 s, and 131,072
 about 40 s and 10 MB.
 
+## Sweeping a band
+A frequency may be a range, `FROM:TO:STEP`, of up to 10,000 frequencies. It stands for FROM, FROM + STEP
+and so on, never beyond TO, exactly as if you'd typed those decimals. Ranges and single frequencies may
+be mixed. Give your feed line's impedance with `--line`, and a summary follows the answers:
+
+    $ out/dipole --length 10.3 --radius 0.001 --line 50 13.7:14.5:0.2
+    …
+    summary for a line of 50 ohm
+             MHz      R (ohm)      X (ohm)          SWR       answer
+            13.7      65.6949     -44.2425        2.221    converged
+            13.9      68.6452     -23.2640        1.655    converged
+            14.1      71.7243     -2.30915        1.437    converged
+            14.3      74.9391      18.6419        1.654    converged
+            14.5      78.2972      39.6091        2.137    converged
+    lowest SWR: 1.437 at 14.1 MHz
+    resonance: between 14.1 and 14.3 MHz, near 14.1220
+    SWR at most 2: from 13.9 to 14.3 MHz
+
+Each distinct frequency has a row, with its standing wave ratio (SWR). A row has dashes if there's no
+result, or one that no antenna could have. Two rows are *close* if the higher frequency is at most 2%
+above the lower.
+
+- **The lowest SWR** is that of the converged rows. A tie goes to the lower frequency.
+- **A resonance** is where X changes sign between adjacent rows that both converged. It's an
+  antiresonance if X falls. If the rows are close, `near` says where a straight line between them is zero.
+- **A matched band** is a run of converged rows, each close to the next, whose SWR is at most `--max-swr`
+  (2 by default).
+- **Unconverged rows** are left out of those findings, and counted on a last line.
+
+**The findings know only the frequencies that were solved.** Between two rows, the SWR may be lower than
+the lowest or higher than the limit, and X may cross zero and come back. A band may go on past its first
+or last row. "None found" doesn't mean that there's none, so use a finer step where it matters.
+
+A sweep of this wire at 10,000 frequencies takes about 5 s and 7 MB.
+
 ## The method
 It solves Pocklington's equation by Galerkin's method, with sinusoidal currents on equal segments. The
 kernel is that of a tube, and is integrated by Gauss-Legendre rules. The source is a uniform field
@@ -88,9 +123,17 @@ Proved, in the program's floating-point arithmetic, of the values that were read
   resistance. These are for R from 1e-30 to 1e30 ohms, and |X| up to 1e30.
 - **No step.** With the same R and tolerance, a reactance that's farther from zero is never allowed less
   change than one that's nearer.
+- **Ranges.** Given its three numbers as exact fractions, a range is exactly FROM, FROM + STEP and so on,
+  up to the last that isn't beyond TO. It's refused just if FROM is above TO, or there'd be over 10,000.
+- **The summary's rows.** With `--line`, one summary follows the last answer. Each distinct frequency has
+  one row, in rising order. A row's impedance is that frequency's last round's, and it only counts as
+  converged if refining converged.
+- **The findings.** None rests on an unconverged row, or reaches across one. Given each row's SWR, the
+  lowest SWR, the resonances and the matched bands are at just the rows that the rules above say, and a
+  resonance has a `near` exactly when its rows are close.
 
 The proofs don't say that the solver's numbers are right, or that a run ends without a crash. They follow
-a count and an impedance as far as the functions that turn them into text.
+a count, an impedance and the summary's rows as far as the functions that turn them into text.
 
 Only tested:
 - The impedances. They're compared with the textbook's half-wave and short dipoles, and with far finer
@@ -103,6 +146,10 @@ Only tested:
   rows and the answer are read back, and compared with a plain model of refining on generated wires.
   What a converged answer says of its rounds is checked against the rows above it. That includes the
   ohms that it gives as X's allowance, and that their rounding never leaves X's change outside them.
+- Reading decimals as exact fractions, and rounding them to floats. So it's only tested that a frequency's
+  rounds and answer are the same in a range as alone, and with a summary as without.
+- The value of each SWR, up to 1e220, and of each `near`. The summary's text, and its count of unconverged
+  rows, which are compared with a plain model on generated sweeps.
 - That extreme inputs don't crash the solver.
 
 Checked on every run: the ranges of the inputs, and that each round's result is finite and has a positive
