@@ -1,7 +1,7 @@
 # Notes
 
 ## Open questions
-None.
+- Is `! unconverged` wanted in a Touchstone file? The ticket gives a line to each row that has an R and X, and shows only three numbers on it. But an unconverged row can have an R and X, and rule 5 says that such a result is labeled. So its line ends with that comment, which the tools skip. They'll still plot the point.
 
 ## What must always hold
 1. The impedance is that of the antenna I described: it agrees with theory, and the power that goes in is the power that's radiated.
@@ -13,6 +13,8 @@ None.
 7. With the same resistance and tolerance, a reactance that's farther from zero is never allowed less change than one that's nearer.
 8. No finding about SWR or resonance rests on an unconverged answer, or reaches across one.
 9. A frequency's rounds and answer are the same whether it's typed alone or in a range, with a summary or without.
+10. Turned back into an impedance, each line of a Touchstone file gives its row's R and X, up to an SWR of 1e9.
+11. A failed write never leaves me half a file, or spoils the old one.
 
 ## Other rules
 - A tolerance is a percentage or ohms, and three rounds have to agree.
@@ -37,3 +39,9 @@ None.
 - There's a resonance wherever two adjacent rows both converged and just one has a negative X. Zero isn't negative. It's an antiresonance if X falls, and it's only given a frequency if the rows are close. "resonance: none found" means that there's neither kind.
 - A matched band is a run of adjacent rows that can't be extended, all converged with an SWR at most the limit, and each close to the next.
 - `--max-swr` is 2 by default. It has to be over 1 and at most 1e20, and to come with `--line`. One that's so near 1 that it would be written as 1 is refused.
+- `--touchstone FILE` has to come with `--line`. FILE can't be empty or `-`.
+- FILE starts with a comment that gives the length and radius, and then `# MHZ S RI R` and the line's impedance. Each row of the summary that has an R and X follows, in order, as its frequency and the two parts of S = (Z - line) / (Z + line). If no row has them, the file has just its first two lines.
+- The line of an unconverged row ends with ` ! unconverged`, whichever limit stopped it.
+- S comes from the unrounded Z, and each part has the fewest digits that read back exactly. A row whose SWR is over 1e9 still gets its line.
+- FILE is written after the summary is printed, and replaces any file of that name. A run that stops before then, or whose output was lost, leaves it alone.
+- If FILE can't be written, the message names it and the exit code is 3, even if a frequency was unconverged. No folder is made for it. Otherwise the option changes neither the output nor the exit code.
