@@ -1,0 +1,50 @@
+import ./swr
+
+expect reflection(Complex { re: 50 }, 50) == Complex {}
+expect reflection(Complex { re: 150 }, 50) == Complex { re: 0.5 }
+expect reflection(Complex { re: 50, im: -100 }, 50) == Complex { re: 0.5, im: -0.5 }
+
+// Returns line (1 + S) / (1 - S), as a tool that reads the file would.
+fn impedance_from(s: Complex, line: F64) -> Complex {
+  (Complex { re: 1 } + s) / (Complex { re: 1 } - s) * line
+}
+
+// R and X each have to come back within half a unit of their own sixth digit, whatever it is.
+fn check_round_trip(load: Complex, line: Positive) {
+  found = impedance_from(reflection(load, line), line)
+  expect (found.re - load.re).abs() <= 5e-7 * load.re
+  expect (found.im - load.im).abs() <= 5e-7 * load.im.abs()
+}
+
+// The loads that have this SWR lie on a circle. `ratio` is R over the line's impedance.
+fn load_with_swr(target: F64, ratio: F64, line: F64) -> Complex {
+  Complex { re: ratio, im: ((target - ratio) * (ratio - 1 / target)).sqrt() } * line
+}
+
+type Thousandths = Int where -999 <= it <= 999
+type Decades = Int where 1 <= it <= 9
+
+test "S gives back R and X, up to an SWR of 1e9" (decades: Decades, place: Thousandths) {
+  (target, line) = (10.0.powi(decades), each(1e-20, 50.0, 4500.7, 1e20))
+  load = load_with_swr(target, target.pow(F64(place) / 1000), line)
+  check_round_trip(each(load, load.conjugate()), line)
+}
+
+test "S gives back R and X all the way around the chart, at an SWR of 1e9" {
+  line = each(1e-20, 50.0, 75.3, 1e20)
+  for place in -9999..=9999 {
+    load = load_with_swr(1e9, 1e9.pow(F64(place) / 10_000), line)
+    expect swr.of(load, line).is_near(1e9, 1)
+    check_round_trip(load, line)
+  }
+}
+
+test "S gives back a tiny X, beside an R that's far from the line's" {
+  load = Complex { re: each(5.1e-8, 50.0, 4.9e10), im: each(0.0, 1.3e-12, -7.7e-6) }
+  check_round_trip(load, 50)
+}
+
+test "S is finite and on the chart, however bad the match is" {
+  load = Complex { re: 1.7 * 10.0.powi(10 * each(-10..=10)), im: each(0.0, -1e-30, 30.0, -3e100) }
+  expect reflection(load, each(1e-20, 50.0, 1e20)).abs() <= 1 + 1e-15
+}
