@@ -1,3 +1,5 @@
+import ./frequency
+import ./summary { Answer }
 import ./swr
 
 expect reflection(Complex { re: 50 }, 50) == Complex {}
@@ -47,4 +49,45 @@ test "S gives back a tiny X, beside an R that's far from the line's" {
 test "S is finite and on the chart, however bad the match is" {
   load = Complex { re: 1.7 * 10.0.powi(10 * each(-10..=10)), im: each(0.0, -1e-30, 30.0, -3e100) }
   expect reflection(load, each(1e-20, 50.0, 1e20)).abs() <= 1 + 1e-15
+}
+
+fn load_of(re: F64, im: F64) -> Load {
+  Load { impedance: Complex { re, im }, swr: swr.of(Complex { re, im }, 50) }
+}
+
+fn row_at(megahertz: Str, answer: Answer) -> Row {
+  frequencies = frequency.read_all([megahertz]) catch _ { panic("it's a frequency") }
+  Row { frequency: frequencies[0], answer }
+}
+
+test "each row with an R and X has a line, which says if it's unconverged" {
+  rows = [
+    row_at("7.0", :converged(load_of(150, 0))),
+    row_at("14.10", :unconverged(load_of(50, -100))),
+    row_at("21", :unconverged(none)),
+    row_at("2e6", :converged(load_of(50, 0))),
+  ]
+  expected = """
+    ! dipole: 10.3 m long, with a radius of 0.001 m
+    # MHZ S RI R 50
+    7 0.5 0
+    14.1 0.5 -0.5 ! unconverged
+    2000000 0 0
+
+    """
+  expect text(10.3, 0.001, 50, rows) == expected
+}
+
+test "with no result at all, the file has just its first two lines" {
+  expect text(1, 0.5, 50.5, [row_at("144", :unconverged(none))])
+    == "! dipole: 1 m long, with a radius of 0.5 m\n# MHZ S RI R 50.5\n"
+}
+
+type Exponent = Int where -30 <= it <= 30
+
+test "both parts of S read back exactly" (r: Exponent, x: Exponent, digits: Thousandths) {
+  load = load_of(1.7 * 10.0.powi(r), F64(digits) / 7 * 10.0.powi(x))
+  s = reflection(load.impedance, 50)
+  lines = text(1, 0.001, 50, [row_at("14.1", :converged(load))]).lines()
+  expect lines[2].split(' ').map(word => word.to_float()) == [some(14.1), some(s.re), some(s.im)]
 }
