@@ -1,6 +1,7 @@
-// dipole --length METERS --radius METERS [--line OHMS [--max-swr RATIO]] MHZ...
+// dipole --length METERS --radius METERS [--line OHMS [--max-swr RATIO] [--touchstone FILE]] MHZ...
 //
-// Prints each frequency's rounds as they're solved, and then its answer. A summary may follow.
+// Prints each frequency's rounds as they're solved, and then its answer. A summary may follow,
+// and be saved as a Touchstone file.
 import cli
 import io
 import system
@@ -10,12 +11,16 @@ import ./frequency { Frequency, Refusal }
 import ./moments
 import ./refinement { Criteria, Outcome }
 import ./report
-import ./summary
+import ./summary { Row }
 import ./toeplitz
 import ./tolerance { Tolerance }
+import ./touchstone
 
 type Frequencies = List<Text> where it.size > 0
 type MaxSwr = F64 where 1 < it <= 1e20, "has to be over 1, and at most 1e20"
+
+// The Touchstone file couldn't be written. The cause names it.
+type NotSaved { cause: io.Error }
 
 const default_max_swr = 2.0
 
@@ -30,7 +35,10 @@ data Options {
   min_segment: Positive = 2,  // the shortest segment, as a multiple of the radius
   line: Positive?,  // the feed line's impedance, for a summary of SWR and resonance
   max_swr: MaxSwr?,  // the highest SWR in the summary's matched bands (2 by default)
-} where max_swr is none or line is not none, "--max-swr needs --line"
+  touchstone: cli.File?,  // save the summary's rows as a Touchstone file (needs --line)
+}
+  where max_swr is none or line is not none, "--max-swr needs --line",
+    touchstone is none or line is not none, "--touchstone needs --line"
 
 Options is cli.Cli {
   frequencies as "MHZ",
@@ -39,7 +47,8 @@ Options is cli.Cli {
   tolerance as "-t --tolerance AMOUNT",
   min_segment as "-m --min-segment RADII",
   line as "-z --line OHMS",
-  max_swr as "-s --max-swr RATIO"
+  max_swr as "-s --max-swr RATIO",
+  touchstone as "-o --touchstone FILE"
 }
 
 // Whatever calls the solver, its segments respect the length, radius and limit on the command line.
@@ -174,7 +183,13 @@ fn print_blank_line() {
   io.write_stdout("\n")
 }
 
-fn summarize(frequencies: [Frequency], outcomes: [Outcome], line: Positive, max_swr: F64) {
+// Prints the summary, and returns its rows.
+fn summarize(
+  frequencies: [Frequency],
+  outcomes: [Outcome],
+  line: Positive,
+  max_swr: F64,
+) -> List<Row> {
   claim before summary.rows(solved, results, ohms) {
     identical(solved, frequencies) and identical(results, outcomes) and ohms == line
   }
@@ -199,6 +214,11 @@ fn summarize(frequencies: [Frequency], outcomes: [Outcome], line: Positive, max_
 
   rows = summary.rows(frequencies, outcomes, line)
   io.write_stdout(report.summary_table(rows, line) + report.summary_findings(rows, max_swr))
+  rows
+}
+
+fn save(file: cli.File, text: Str) {
+  io.save(file.path(), text) catch cause { fail NotSaved { cause } }
 }
 
 spec fn have_all_converged() -> Bool {
@@ -228,7 +248,10 @@ fn run(options: Options, frequencies: [Frequency]) -> Bool {
 
   if options.line is some(line) {
     print_blank_line()
-    summarize(frequencies, outcomes, line, options.max_swr else default_max_swr)
+    rows = summarize(frequencies, outcomes, line, options.max_swr else default_max_swr)
+    if options.touchstone is some(file) {
+      save(file, touchstone.text(options.length, options.radius, line, rows))
+    }
   }
 
   all_converged
@@ -272,7 +295,14 @@ fn main() -> u8 {
   }
 
   all_converged = run(options, frequencies) catch e {
-    return if e.reason is :closed { 141 } else { io.report(3, "dipole: output was lost: {e}") }
+    return match e {
+      io.Error(lost) => if lost.reason is :closed {
+        141
+      } else {
+        io.report(3, "dipole: output was lost: {lost}")
+      }
+      NotSaved(unsaved) => io.report(3, "dipole: couldn't write {unsaved.cause}")
+    }
   }
 
   if all_converged { 0 } else { 1 }

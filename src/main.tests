@@ -1,6 +1,6 @@
 // These tests run the real main on a simulated machine.
 import printf
-import server/scenarios { CommandResult, run_command, start_command }
+import server/scenarios { CommandResult, read_file, run_command, start_command, write_file }
 import ./complex { Complex }
 import ./dipole { Dipole }
 import ./moments
@@ -494,6 +494,8 @@ test "a bad command line is refused before anything is solved" with scenarios {
     ("-l 10 -r 0.001 -z 50 -s -3 14", "--max-swr: has to be over 1"),
     ("-l 10 -r 0.001 -z 50 -s 2e20 14", "--max-swr: has to be over 1, and at most 1e20"),
     ("-l 10 -r 0.001 -z 50 -s nan 14", "--max-swr has to be a number"),
+    ("-l 10.3 -r 0.001 -o 20m.s1p 14.1", "--touchstone needs --line"),
+    ("-l 10 -r 0.001 -z 50 -o - 14", "--touchstone: - isn't accepted"),
     ("-l 10 -r 0.001 -m 0 14", "--min-segment: has to be positive"),
     ("-l 10 -r 0.001 -t 0.01 14", "--tolerance has to be a positive number and its unit"),
   )
@@ -766,4 +768,135 @@ test "the model agrees across both resonances, where 150 and 153 MHz are just cl
     with scenarios {
   ranges: [(Start, Step, Steps); 3] = [(264, 2, 6), (150, 3, 2), (138, 2, 6)]
   with_tool(() => check_sweep(Sweep { ranges, line: 75, limit: 30 }, each(1.7, 50.0)))
+}
+
+const earlier_sweep = "! an earlier sweep\n# MHZ S RI R 50\n7 0.5 0.5\n"
+
+// Checks that `option` changes nothing that's printed, which ends with the expected summary.
+fn check_same_output(arguments: Str, option: Str, expected: Str) {
+  plain = run_command(arguments)
+  expect plain.exit_code == 0 and plain.stdout.ends_with("\n\n{expected}")
+  expect run_command("{option} {arguments}") == plain
+}
+
+test "a sweep is saved as a Touchstone file" with scenarios {
+  printed = """
+    summary for a line of 50 ohm
+             MHz      R (ohm)      X (ohm)          SWR       answer
+            14.1      71.7243     -2.30915        1.437    converged
+            14.3      74.9391      18.6419        1.654    converged
+    lowest SWR: 1.437 at 14.1 MHz
+    resonance: between 14.1 and 14.3 MHz, near 14.1220
+    SWR at most 2: from 14.1 to 14.3 MHz
+
+    """
+  saved = """
+    ! dipole: 10.3 m long, with a radius of 0.001 m
+    # MHZ S RI R 50
+    14.1 0.1787666926103326 -0.015579060725135555
+    14.3 0.21704111533168052 0.1168237387798252
+
+    """
+  with_tool(() => {
+    check_same_output("-l 10.3 -r 0.001 -z 50 14.1:14.3:0.2", "--touchstone 20m.s1p", printed)
+    expect read_file("20m.s1p") == saved
+  })
+}
+
+test "the file has the summary's rows in its order, and replaces an old one" with scenarios {
+  printed = """
+    summary for a line of 75 ohm
+             MHz      R (ohm)      X (ohm)          SWR       answer
+               7      68.6612     -25.7393        1.444    converged
+             7.1      71.6973     -3.10514        1.064    converged
+            21.7      106.203      2.15739        1.417    converged
+    lowest SWR: 1.064 at 7.1 MHz
+    resonance: between 7.1 and 21.7 MHz
+    SWR at most 1.5: from 7 to 7.1 MHz
+    SWR at most 1.5: at 21.7 MHz
+
+    """
+  saved = """
+    ! dipole: 20.5 m long, with a radius of 0.001 m
+    # MHZ S RI R 75
+    7 -0.011648689787593206 -0.18125398517165434
+    7.1 -0.022056116706592466 -0.021633841263519582
+    21.7 0.1723171332533298 0.00985434143973249
+
+    """
+  with_tool(() => {
+    write_file("40m.s1p", earlier_sweep.repeat(each(1, 20)))
+    check_same_output("-l 20.5 -r 0.001 -z 75 -s 1.5 21.7 7:7.1:0.1 7.0", "-o 40m.s1p", printed)
+    expect read_file("40m.s1p") == saved
+  })
+}
+
+// Reads a line as the user's tools do, and returns its frequency and line (1 + S) / (1 - S).
+fn read_point(text: Str, line: F64) -> (Text, Complex) {
+  [megahertz, real, imaginary] = text.cut('!').0.trim_end().split(' ').list() else {
+    panic("it has three numbers: {text}")
+  }
+
+  (some(re), some(im)) = (real.to_float(), imaginary.to_float()) else panic("it has an S: {text}")
+  (megahertz, Complex { re: 1 + re, im } / Complex { re: 1 - re, im: -im } * line)
+}
+
+test "a short dipole's resistance can be had from the last digits of S" with scenarios {
+  printed = """
+    summary for a line of 50 ohm
+             MHz      R (ohm)      X (ohm)          SWR       answer
+             1.8    0.0269898     -18767.2     2.61e+08    converged
+    lowest SWR: 2.61e+08 at 1.8 MHz
+    resonance: none found
+    SWR at most 2: none found
+
+    """
+  with_tool(() => {
+    write_file("runs/notes.txt", "160 m\n")
+    check_same_output("-l 2 -r 0.001 -z 50 1.8", "-o runs/short.s1p", printed)
+    saved = read_file("runs/short.s1p") else panic("it was saved")
+    (megahertz, found) = read_point(saved.lines()[2], 50)
+    expect megahertz == "1.8" and shows("0.0269898", found.re, 6) and shows("-18767.2", found.im, 6)
+    expect read_file("runs/notes.txt") == "160 m\n"
+  })
+}
+
+test "a row of dashes gets no line, and the file is saved all the same" with scenarios {
+  arguments = each("-l 0.5 -r 0.5 -m 1e-3 300", "-l 5e-1 -r .50 144")
+  with_tool(() => {
+    expect run_command("-z 5.050e1 -o a.s1p {arguments}").exit_code == 1
+    expect read_file("a.s1p") == "! dipole: 0.5 m long, with a radius of 0.5 m\n# MHZ S RI R 50.5\n"
+  })
+}
+
+test "a file that can't be written is named, after all the output" with scenarios {
+  (arguments, code) = each(("-l 10.3 -r 0.001 -z 50 14.1", 0), ("-l 1 -r 0.005 -z 50 144", 1))
+  with_tool(() => {
+    plain = run_command(arguments)
+    expect plain.exit_code == code
+    expect run_command("-o nowhere/20m.s1p {arguments}") == CommandResult {
+      exit_code: 3,
+      stdout: plain.stdout,
+      stderr: "dipole: couldn't write \"nowhere/20m.s1p\": no such file or folder\n",
+    }
+  })
+}
+
+test "a bad command line leaves the file alone" with scenarios {
+  with_tool(() => {
+    write_file("20m.s1p", earlier_sweep)
+    result = run_command("-l 10.3 -r 0.001 -z 50 -o 20m.s1p 14.3:14.1:0.1")
+    expect result.exit_code == 2 and result.stdout == "" and result.stderr.contains("14.3:14.1:0.1")
+    expect read_file("20m.s1p") == earlier_sweep
+  })
+}
+
+test "a run whose reader goes away leaves the file alone" with scenarios {
+  with_tool(() => {
+    write_file("20m.s1p", earlier_sweep)
+    process = start_command("-l 10.3 -r 0.001 -z 50 -o 20m.s1p 14.1")
+    process.close_output()
+    expect process.wait_for_exit(1m) == 141
+    expect read_file("20m.s1p") == earlier_sweep
+  })
 }

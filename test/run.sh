@@ -25,6 +25,7 @@ expect_exit 0 --help
 expect_text out usage
 expect_text out 'To sweep a band'
 expect_text out 'FROM:TO:STEP'
+expect_text out '-o, --touchstone FILE'
 
 expect_exit 2 --length 10.3 --radius 0 14.2
 expect_text err 'has to be positive'
