@@ -1,6 +1,9 @@
 // These tests run the real main on a simulated machine.
 import printf
-import server/scenarios { CommandResult, read_file, run_command, start_command, write_file }
+import server/scenarios {
+  CommandResult, check_all_or_nothing, check_concurrent, main_host, read_file, run_command,
+  start_command, write_file,
+}
 import ./complex { Complex }
 import ./dipole { Dipole }
 import ./moments
@@ -898,5 +901,66 @@ test "a run whose reader goes away leaves the file alone" with scenarios {
     process.close_output()
     expect process.wait_for_exit(1m) == 141
     expect read_file("20m.s1p") == earlier_sweep
+  })
+}
+
+// A plain model of the file, from the ticket.
+fn check_file(sweep: Sweep, percent: Positive) {
+  ranges = sweep.ranges.map(((from, step, steps)) => "{from}:{from + step * steps}:{step}")
+  arguments = "-l 1 -r 0.001 -t {percent}% -m 4 -z {sweep.line} {ranges.join(" ")}"
+  expect run_command("-o a.s1p {arguments}") == run_command(arguments)
+
+  saved = read_file("a.s1p") else panic("it was saved")
+  (rows, lines) = (sweep.expected_rows(percent), saved.lines())
+  expect lines.size == rows.size + 2 and lines[1] == "# MHZ S RI R {sweep.line}"
+  for index, row in rows {
+    (megahertz, found) = read_point(lines[index + 2], F64(sweep.line))
+    expect megahertz == "{row.megahertz}"
+    expect (found - row.impedance).abs() <= 1e-12 * row.impedance.abs()
+    expect lines[index + 2].cut('!').1 == if row.has_converged { none } else { " unconverged" }
+  }
+}
+
+test "the file agrees with a plain model" (sweep: Sweep, is_strict: Bool) with scenarios {
+  with_tool(() => check_file(sweep, if is_strict { 1.7 } else { 10 }))
+}
+
+test "a result that's unconverged is labeled in the file too" with scenarios {
+  with_tool(() => {
+    expect run_command("-l 1 -r 0.001 -t 1.7% -m 4 -z 50 -o a.s1p 130 142 153").exit_code == 1
+    saved = read_file("a.s1p") else panic("it was saved")
+    expect saved.lines()[2..].map(line => line.ends_with(" ! unconverged")) == [false, true, false]
+  })
+}
+
+test "a kill, a power loss or a failing disk leaves the old file or the whole new one"
+    with scenarios {
+  with_tool(() => {
+    if each(false, true) { write_file("20m.s1p", earlier_sweep) }
+    check_all_or_nothing("-l 10.3 -r 0.001 -z 50 -o 20m.s1p 14.1:14.3:0.2")
+  })
+}
+
+test "a disk that fills up spoils nothing, and leaves nothing behind" with scenarios {
+  free_bytes = each(0, 1, 100)
+  with_tool(() => {
+    write_file("20m.s1p", earlier_sweep)
+    before = main_host().edit_disk(disk => {
+      disk.free_bytes = free_bytes
+      disk.files
+    })
+
+    result = run_command("-l 10.3 -r 0.001 -z 50 -o 20m.s1p 14.1:14.3:0.2")
+    expect result.exit_code == 3 and result.stderr.starts_with("dipole: couldn't write \"20m.s1p\"")
+    expect main_host().edit_disk(disk => disk.files) == before
+  })
+}
+
+test "two runs that save to one file leave all of one's sweep" with scenarios {
+  with_tool(() => {
+    check_concurrent(
+      "-l 10.3 -r 0.001 -z 50 -o a.s1p 14.1 14.3",
+      "-l 2 -r 0.001 -z 75 -o a.s1p 1.8",
+    )
   })
 }

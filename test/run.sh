@@ -37,17 +37,29 @@ expect_text out '^unconverged: Z = '
 expect_text out 'needs 65536 segments, which would be shorter than the limit of 2 radii'
 
 # The longest range that's allowed, and one that's a step longer.
-expect_exit 0 --length 10.3 --radius 0.001 --line 50 13.5001:14.5:0.0001
+expect_exit 0 --length 10.3 --radius 0.001 --line 50 --touchstone 20m.s1p 13.5001:14.5:0.0001
 [ "$(grep -c ' converged$' out)" = 10000 ] || { echo "the summary doesn't have 10,000 rows"; exit 1; }
 expect_text out '^14.5 MHz: '
 expect_text out '^resonance: between 14.122 and 14.1221 MHz, near 14.1220$'
+[ "$(grep -c '^[0-9]' 20m.s1p)" = 10000 ] || { echo "the file doesn't have 10,000 points"; exit 1; }
+expect_text 20m.s1p '^14.1 0.17876[0-9]* -0.01557[0-9]*$'
+cp 20m.s1p earlier.s1p
 
 expect_exit 2 --length 10.3 --radius 0.001 --line 50 13.5:14.5:0.0001
 expect_text err '"13.5:14.5:0.0001" gives more than 10,000'
+
+expect_exit 3 --length 10.3 --radius 0.001 --line 50 -o nowhere/20m.s1p 14.1
+expect_text out '^SWR at most 2: at 14.1 MHz$'
+expect_text err 'nowhere/20m.s1p'
 
 if [ -w /dev/full ]; then
   code=0
   "$PROGRAM" --length 10.3 --radius 0.001 14.2 > /dev/full 2> err || code=$?
   [ "$code" = 3 ] || { echo "a full disk gave exit code $code"; exit 1; }
   expect_text err 'output was lost'
+
+  code=0
+  "$PROGRAM" --length 10.3 --radius 0.001 --line 50 -o 20m.s1p 14.2 > /dev/full 2> err || code=$?
+  [ "$code" = 3 ] || { echo "a full disk gave exit code $code"; exit 1; }
+  cmp 20m.s1p earlier.s1p
 fi
