@@ -107,6 +107,29 @@ claim before summarize(frequencies, outcomes, line, max_swr) {
   }
 }
 
+// The file is of the summary's own rows, with the command line's wire and line.
+claim before touchstone.text(length, radius, line, rows) {
+  any cli.read<Options>(_, _, _, _, _) returned options {
+    length == options.length
+      and radius == options.radius
+      and options.line == line
+      and summary.rows.calls.size == 1
+      and last summary.rows returned shown
+      and identical(rows, shown[..])
+  }
+}
+
+// That text is all that's saved, and only once the summary has been printed, with no output lost.
+claim before io.save(_, contents, _) {
+  summarize returned _
+    and io.write_stdout never failed
+    and last touchstone.text returned text
+    and contents == text.bytes
+}
+
+// No file is touched but by a save, which replaces all of it or nothing.
+claim never uses files except [io.save]
+
 // Nothing else is printed but the help, blank lines and the summary, and nothing is solved without
 // being shown.
 claim never uses Stdout except [answer, print_blank_line, summarize, cli.read, cli.report]
@@ -231,6 +254,9 @@ fn run(options: Options, frequencies: [Frequency]) -> Bool {
     summarize.calls.size == if options.line is none { 0 } else { 1 }
   }
 
+  claim if options.touchstone is none { io.save never called }
+  claim if succeeds and options.touchstone is not none { io.save returned _ }
+
   criteria = Criteria { tolerance: options.tolerance, min_radii: options.min_segment }
   var all_converged = true, outcomes = List<Outcome>()
   for index, Frequency { megahertz, .. } in frequencies {
@@ -278,12 +304,13 @@ fn main() -> u8 {
   // A bad frequency or range is refused before anything is solved.
   claim if frequency.read_all failed _ { result == 2 and answer.calls.size == 0 }
 
-  // Unless output was lost, every frequency is answered, and the code says whether all converged.
+  // Unless output was lost, every frequency is answered. The code then says whether all converged,
+  // unless the file couldn't be written.
   claim every frequency.read_all(_) returned frequencies {
     if io.write_stdout never failed {
       answer.calls.size == frequencies.size
         and refinement.refine.calls.size == frequencies.size
-        and result == if have_all_converged() { 0 } else { 1 }
+        and result == if io.save failed _ { 3 } else if have_all_converged() { 0 } else { 1 }
     } else {
       result == 3 or result == 141
     }

@@ -11,6 +11,11 @@ pub fn text(length: Positive, radius: Positive, line: Positive, rows: [Row]) -> 
 
 // The file is read without the summary, so an unconverged result takes its label along.
 fn data_line(row: Row, line: Positive) -> Text? {
+  claim (result is none) == (row.answer is :unconverged(none))
+  claim if row.answer is :unconverged(_) and result is some(written) {
+    written.ends_with(" ! unconverged\n")
+  }
+
   match row.answer {
     :converged(load) => "{numbers(row, load, line)}\n"
     :unconverged(some(load)) => "{numbers(row, load, line)} ! unconverged\n"
