@@ -74,6 +74,28 @@ or last row. "None found" doesn't mean that there's none, so use a finer step wh
 
 A sweep of this wire at 10,000 frequencies takes about 5 s and 7 MB.
 
+## Saving a Touchstone file
+With `--line`, `-o FILE` or `--touchstone FILE` saves the sweep for a Smith chart tool or a network
+analyzer:
+
+    $ out/dipole --length 10.3 --radius 0.001 --line 50 --touchstone 20m.s1p 14.1:14.3:0.2
+    …
+    $ cat 20m.s1p
+    ! dipole: 10.3 m long, with a radius of 0.001 m
+    # MHZ S RI R 50
+    14.1 0.1787666926103326 -0.015579060725135555
+    14.3 0.21704111533168052 0.1168237387798252
+
+Each row of the summary that has an R and X gets a line: its frequency, and the real and imaginary parts
+of S = (Z - line) / (Z + line). Up to an SWR of 1e9, S gives back the unrounded R and X, each within five
+parts in 1e7. Above that, R loses digits, and by about 1e16 it has none left.
+
+**An unconverged row's line ends with `! unconverged`.** That's a comment, so your tools will plot the
+point like any other. To leave those out, use `grep -v unconverged`.
+
+FILE is written after the summary is printed, and replaces any file of that name, all at once. A run that
+stops before then leaves it alone. If it can't be written, the message names it and the exit code is 3.
+
 ## The method
 It solves Pocklington's equation by Galerkin's method, with sinusoidal currents on equal segments. The
 kernel is that of a tube, and is integrated by Gauss-Legendre rules. The source is a uniform field
@@ -116,7 +138,8 @@ Proved, in the program's floating-point arithmetic, of the values that were read
 - **The answer.** Its label is "converged" exactly when refining converged, and its impedance is the last
   round's. If segments would have been too short, it says so. A converged answer says that R and X both
   met the tolerance only if X wasn't measured against its floor.
-- **The exit code** is 0 if every frequency converged, 1 if any didn't, and 3 or 141 if results were lost.
+- **The exit code** is 0 if every frequency converged, 1 if any didn't, 3 or 141 if output was lost, and
+  3 if the Touchstone file couldn't be saved.
 - **Reactance.** With a tolerance of up to 10%, no reactance lets a resistance pass that just changed by a
   fifth. A reactance can't pass if it changed by a fifth of the larger of |X| and its floor. With a
   tolerance of 0.01% or more, one that changed by at most 0.009% of its floor never holds up a steady
@@ -131,6 +154,10 @@ Proved, in the program's floating-point arithmetic, of the values that were read
 - **The findings.** None rests on an unconverged row, or reaches across one. Given each row's SWR, the
   lowest SWR, the resonances and the matched bands are at just the rows that the rules above say, and a
   resonance has a `near` exactly when its rows are close.
+- **The Touchstone file** is made from the summary's own rows, with your length, radius and line. It's only
+  saved if you ask for it, after the summary has been printed with no output lost. No file is touched but
+  by the library's all-or-nothing save. A row's line is left out just if the row has no R and X, and an
+  unconverged row's ends with its label. Putting those lines together is only tested.
 
 The proofs don't say that the solver's numbers are right, or that a run ends without a crash. They follow
 a count, an impedance and the summary's rows as far as the functions that turn them into text.
@@ -150,6 +177,9 @@ Only tested:
   rounds and answer are the same in a range as alone, and with a summary as without.
 - The value of each SWR, up to 1e220, and of each `near`. The summary's text, and its count of unconverged
   rows, which are compared with a plain model on generated sweeps.
+- The Touchstone file's text, which is compared with a plain model on generated sweeps. That S reads back
+  exactly, and gives R and X up to an SWR of 1e9. That a kill, a power loss, or a full or failing disk
+  leaves the old file or the whole new one, on a simulated disk. No Smith chart tool or analyzer was tried.
 - That extreme inputs don't crash the solver.
 
 Checked on every run: the ranges of the inputs, and that each round's result is finite and has a positive
