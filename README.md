@@ -136,16 +136,17 @@ Proved, in the program's floating-point arithmetic, of the values that were read
   antenna could have. There's no result only if no power of two up to 2^24 gives segments that are
   within your limit and at most a quarter of a wavelength.
 - **The answer.** Its label is "converged" exactly when refining converged, and its impedance is the last
-  round's. If segments would have been too short, it says so. A converged answer says that R and X both
-  met the tolerance only if X wasn't measured against its floor.
+  round's. If segments would have been too short, it says so. If X was measured against its floor, the
+  answer never says "R and X both stayed within" your percentage.
 - **The exit code** is 0 if every frequency converged, 1 if any didn't, 3 or 141 if output was lost, and
   3 if the Touchstone file couldn't be saved.
-- **Reactance.** With a tolerance of up to 10%, no reactance lets a resistance pass that just changed by a
-  fifth. A reactance can't pass if it changed by a fifth of the larger of |X| and its floor. With a
-  tolerance of 0.01% or more, one that changed by at most 0.009% of its floor never holds up a steady
-  resistance. These are for R from 1e-30 to 1e30 ohms, and |X| up to 1e30.
-- **No step.** With the same R and tolerance, a reactance that's farther from zero is never allowed less
-  change than one that's nearer.
+- **Neither part hides the other.** With a tolerance of up to 10%, an answer can't converge if R just
+  changed by a fifth, or if X changed by a fifth of the larger of |X| and its floor.
+- **A reactance near zero can settle.** With a tolerance of 0.01% or more, an X that changed by at most
+  0.009% of its floor never holds up a steady R. This rule and the last are for R from 1e-30 to 1e30 ohms,
+  and |X| up to 1e30.
+- **X's allowance.** With the same R and tolerance, a reactance that's farther from zero is never allowed
+  less change than one that's nearer.
 - **Ranges.** Given its three numbers as exact fractions, a range is exactly FROM, FROM + STEP and so on,
   up to the last that isn't beyond TO. It's refused just if FROM is above TO, or there'd be over 10,000.
 - **The summary's rows.** With `--line`, one summary follows the last answer. Each distinct frequency has
@@ -153,14 +154,18 @@ Proved, in the program's floating-point arithmetic, of the values that were read
   converged if refining converged.
 - **The findings.** None rests on an unconverged row, or reaches across one. Given each row's SWR, the
   lowest SWR, the resonances and the matched bands are at just the rows that the rules above say, and a
-  resonance has a `near` exactly when its rows are close.
-- **The Touchstone file** is made from the summary's own rows, with your length, radius and line. It's only
-  saved if you ask for it, after the summary has been printed with no output lost. No file is touched but
-  by the library's all-or-nothing save. A row's line is left out just if the row has no R and X, and an
-  unconverged row's ends with its label. Putting those lines together is only tested.
+  resonance has a `near` exactly when its rows are close. That's proved of the rows, and not of the
+  antenna: in a fine sweep, X can step back across zero by less than its allowance, and be reported as an
+  antiresonance and a second resonance that aren't real (see REVIEWS.md).
+- **The Touchstone file** is made from the summary's own rows, with your length, radius and line. Each row
+  that has an R and X gives a line, no other row does, and an unconverged row's line ends with its label.
+- **Saving.** The file is only saved if you ask for it, after the summary has been printed with no output
+  lost. Files are only touched by the library's all-or-nothing save. That save has a gap: on a FAT or exFAT
+  disk, as many memory sticks are, a power cut can lose both the old file and the new.
 
-The proofs don't say that the solver's numbers are right, or that a run ends without a crash. They follow
-a count, an impedance and the summary's rows as far as the functions that turn them into text.
+The proofs don't say that the solver's numbers are right, or that a run ends without a crash. They stop
+where a result is turned into text, so it's only tested that the printed numbers, the printed findings
+and the whole file show the values that were proved.
 
 Only tested:
 - The impedances. They're compared with the textbook's half-wave and short dipoles, and with far finer
