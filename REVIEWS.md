@@ -44,3 +44,46 @@ search. Two others are `-l 10.71 -r 0.0125 -z 50 13.357:13.387:0.001` and
 - 260 fine sweeps in search of a matched band that's wrongly split, and a sweep of 10,000 frequencies (16 s).
 - As FILE: odd and long names, a folder, pipes, hard, dangling and looping links, and standard output.
   Also a closed output, a kill during the write, and six runs that saved the same file at once.
+
+## 2027-01-06, a second review, at 91922da
+
+### Bugs
+No new one was found. Bug 1 above is still there.
+
+### Gaps for the owner to decide
+- **On a full-wave wire, the fixed feed gap can decide the sign of X.** `-l 40 -r 0.001 7.1`, an 80 m dipole
+  used on 40 m, converges at 5497 + j1112 ohms with its 0.8 m gap. A separate solver agrees for that gap,
+  but gives 5701 - j336 for one of 5 cm, the size of a real center insulator. README.md says that a real
+  feed "may differ", but not by how much, and the output has no warning. At the half-wave resonance, the
+  two gaps differ by about 0.1 ohm.
+- **A tolerance in ohms can be missed by more than README.md's table shows,** which has only percentages,
+  and 2.6 allowances at worst. `-l 40 -r 0.00095 -t 0.5ohm 7.557` converges with R = 3619.58, and finer rounds
+  reach 3617.09, which is 5 allowances away. Of 1,143 wires from 0.3 to 6 wavelengths that converged at
+  0.5 ohm, 253 were off by more than that. At the default 2%, just one of 1,638 was outside its allowance.
+- **At the default limit, a wire under 256 radii long never converges, whatever the tolerance,** since three
+  rounds need 128 segments. `-l 0.325 -r 0.0015 -t 50% 435`, a 70 cm band dipole of 3 mm rod, is unconverged
+  though R moved by 0.7%, and a sweep of it has no findings. `-m 0.1` makes it converge at 2%. README.md says
+  that tubing meets the limit early, but gives neither that length nor that way out.
+- **The warning that a wire isn't thin reaches neither the summary nor the Touchstone file.**
+  `-l 1 -r 0.03 -m 0.01 -z 50 -o w.s1p 128:136:2` warns in each heading. But every row is "converged", the exit
+  code is 0, and no line of the file is marked. It takes a `--min-segment` well under the default.
+- **`near` can lie outside its own two frequencies,** since it has the six digits that the ticket asked for.
+  `-l 0.11 -r 0.0002 -z 50 1294:1297:0.001` says "between 1295.515 and 1295.516 MHz, near 1295.52". Those digits
+  also look surer than they are. `-l 1 -r 0.001 -z 50 143.1:143.5:0.01` says "near 143.433", and with
+  `-t 0.1% -m 0.01` it says "near 143.272", which is 16 steps away.
+- **If standard output is sent to FILE too, the save replaces it.** With `-o a.s1p >> a.s1p`, the rounds and
+  the summary are lost, and the exit code is 0.
+
+### What was tried, with nothing else found
+- 180 random wires against a solver written for this review, which shares no code with the program. It
+  has triangular currents, the exact tube kernel and dense elimination. With the same segments and gap,
+  short wires and thin ones of up to 6 wavelengths agree within 0.02%. Thick ones, and those of 12 to 40
+  wavelengths, agree within 1%. Still no outside program or measurement was used.
+- 3,375 random wires, from 0.002 to 40 wavelengths and from 50 to a million radii long, in search of rounds
+  that agree on a wrong answer, at nine tolerances. At 2%, the worst was 1.07 allowances off.
+- Rounds of up to 131,072 segments, which showed no rounding noise. Wide sweeps of three multiband wires,
+  with up to 16 resonances and antiresonances, which alternate as they should.
+- SIGINT, SIGTERM and SIGHUP during a round and during a sweep. A limit on file size that cuts FILE or the
+  summary short. The old file survived each. Also a slow reader on a nonblocking pipe.
+- FILE or its folder replaced during the run, a folder made during it, a path through a linked folder and
+  `..`, each way to spell `-o`, and frequencies with commas, signs and long exponents.
