@@ -478,6 +478,60 @@ test "a summary has dashes for a result that no antenna could have" with scenari
   check_summary("-l 0.5 -r 0.5 -m 1e-3 300 300.00000000000000001", "-z 5.050e1", 1, expected)
 }
 
+// This wire takes 256 segments up to 133.71 MHz and 128 from 133.72, so X steps back there.
+const stepping_wire = "-l 1.071 -r 0.00125"
+
+test "a fine sweep through one resonance finds just that one" with scenarios {
+  expected = """
+    summary for a line of 50 ohm
+             MHz      R (ohm)      X (ohm)          SWR       answer
+          133.67      71.9025   -0.0387653        1.438    converged
+          133.68      71.9198    0.0364786        1.438    converged
+          133.69      71.9372     0.111723        1.439    converged
+           133.7      71.9546     0.186967        1.439    converged
+          133.71      71.9721     0.262211        1.439    converged
+          133.72      71.8828    -0.133104        1.438    converged
+          133.73      71.9002   -0.0579100        1.438    converged
+          133.74      71.9176    0.0172839        1.438    converged
+    lowest SWR: 1.438 at 133.72 MHz
+    resonance: between 133.67 and 133.68 MHz, near 133.675
+    SWR at most 2: from 133.67 to 133.74 MHz
+
+    """
+  check_summary("{stepping_wire} 133.67:133.74:0.01", "-z 50", 0, expected)
+}
+
+test "a sign change that only comes from a change of segment count is no finding" with scenarios {
+  expected = """
+    summary for a line of 50 ohm
+             MHz      R (ohm)      X (ohm)          SWR       answer
+          133.71      71.9721     0.262211        1.439    converged
+          133.72      71.8828    -0.133104        1.438    converged
+    lowest SWR: 1.438 at 133.72 MHz
+    resonance: none found
+    SWR at most 2: from 133.71 to 133.72 MHz
+
+    """
+  check_summary("{stepping_wire} 133.71 133.72", "-z 50", 0, expected)
+}
+
+test "a resonance isn't given twice, even if neither has close rows" with scenarios {
+  expected = """
+    summary for a line of 50 ohm
+             MHz      R (ohm)      X (ohm)          SWR       answer
+             130      65.7941     -27.6671        1.731    converged
+          133.71      71.9721     0.262211        1.439    converged
+          133.72      71.8828    -0.133104        1.438    converged
+             140      83.7077      47.1769        2.384    converged
+    lowest SWR: 1.438 at 133.72 MHz
+    resonance: between 130 and 133.71 MHz
+    SWR at most 2: at 130 MHz
+    SWR at most 2: from 133.71 to 133.72 MHz
+
+    """
+  check_summary("{stepping_wire} 130 133.71 133.72 140", "-z 50", 0, expected)
+}
+
 test "a bad command line is refused before anything is solved" with scenarios {
   (arguments, message) = each(
     ("-l 0 -r 0.001 14", "--length: has to be positive"),

@@ -45,6 +45,18 @@ expect_text out '^resonance: between 14.122 and 14.1221 MHz, near 14.1220$'
 expect_text 20m.s1p '^14.1 0.17876[0-9]* -0.01557[0-9]*$'
 cp 20m.s1p earlier.s1p
 
+# Fine sweeps in which X steps back across zero. Each wire has just one resonance there.
+expect_one_resonance() {
+  expect_exit 0 --line 50 "$@"
+  [ "$(grep -c 'resonance: between' out)" = 1 ] || { echo "$*: $(grep resonance out)"; exit 1; }
+  expect_text out '^resonance: between'
+}
+
+expect_one_resonance -l 1.071 -r 0.00125 130:137:0.01
+expect_text out '^resonance: between 133.67 and 133.68 MHz, near 133.675$'
+expect_one_resonance -l 10.71 -r 0.0125 13.357:13.387:0.001
+expect_one_resonance -l 6.77 -r 0.001 -t 1% 21.43:21.46:0.001
+
 expect_exit 2 --length 10.3 --radius 0.001 --line 50 13.5:14.5:0.0001
 expect_text err '"13.5:14.5:0.0001" gives more than 10,000'
 
