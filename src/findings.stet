@@ -1,5 +1,7 @@
 // What a summary's rows show. They're in rising order, and each finding gives their positions.
+import ./complex { Complex }
 import ./frequency { are_close }
+import ./refinement { Rounds }
 import ./summary { Row }
 
 // X changes sign between the row at `lower` and the next. `near` is in megahertz.
@@ -82,6 +84,30 @@ spec fn is_resonance(rows: [Row], resonance: Resonance) -> Bool {
     and (resonance.near is not none) == are_close(rows[lower].frequency, rows[lower + 1].frequency)
 }
 
+// Says that X rises from the row at `lower` to the next, or falls, at the highest segment count
+// that both solved.
+spec fn moves(rows: [Row], lower: Int, is_rising: Bool) -> Bool {
+  0 <= lower < rows.size - 1
+    and rows[lower].answer is :converged(below)
+    and rows[lower + 1].answer is :converged(above)
+    and any count in below.rounds.segments {
+      is_highest_shared(below.rounds, above.rounds, count)
+        and solved_with(below.rounds, count) is some(from)
+        and solved_with(above.rounds, count) is some(to)
+        and if is_rising { from.im < to.im } else { from.im > to.im }
+    }
+}
+
+spec fn is_highest_shared(a: Rounds, b: Rounds, count: Int) -> Bool {
+  a.segments.has(count)
+    and b.segments.has(count)
+    and every other in a.segments { other <= count or not b.segments.has(other) }
+}
+
+spec fn solved_with(rounds: Rounds, count: Int) -> Complex? {
+  if rounds.segments.find(count) is some(round) { rounds.impedances.get(round) } else { none }
+}
+
 pub fn bands(rows: [Row], max_swr: F64) -> List<Band> {
   // Each is a run that can't be extended, no row that qualifies is left out, and none overlap.
   claim every band in result { is_band(rows, max_swr, band) }
@@ -148,4 +174,13 @@ pub proof fn unconverged_row_is_in_no_finding(rows: [Row], max_swr: F64, at: Int
   claim if lowest_swr(rows) is some(lowest) { lowest.at != at }
   claim every resonance in resonances(rows) { not (resonance.lower <= at <= resonance.lower + 1) }
   claim every band in bands(rows, max_swr) { not (band.first <= at <= band.last) }
+}
+
+// Nor does a finding between close rows go against the way X moves when both are cut alike.
+pub proof fn no_finding_goes_against_x(rows: [Row]) {
+  claim every resonance in resonances(rows) {
+    if are_close(rows[resonance.lower].frequency, rows[resonance.lower + 1].frequency) {
+      moves(rows, resonance.lower, resonance.is_rising)
+    }
+  }
 }

@@ -1,10 +1,18 @@
 // These rows are made up, to reach the ties and zeros that a solver seldom gives.
-import ./complex { Complex }
 import ./frequency
 import ./summary { Answer, Load }
 
-fn load(reactance: F64, swr: F64) -> Load {
-  Load { impedance: Complex { re: 50, im: reactance }, swr }
+fn load(reactance: F64, swr: F64) -> Load { Load { ..refined(32, [reactance]), swr } }
+
+// Its rounds start at `first` segments, and give these reactances.
+fn refined(first: Int, reactances: [F64]) -> Load {
+  impedances = reactances.map(im => Complex { re: 50, im })
+  segments = List.filled_by(reactances.size, round => first << round)
+  Load {
+    impedance: impedances[impedances.size - 1],
+    swr: 1,
+    rounds: Rounds { segments, impedances },
+  }
 }
 
 fn with_x(reactance: F64) -> Answer { :converged(load(reactance, 1)) }
@@ -49,6 +57,31 @@ test "a reactance of zero isn't negative" {
 test "a resonance never rests on an unconverged row, or reaches across one" {
   answer: Answer = each(:unconverged(load(-1, 1)), :unconverged(load(1, 1)), :unconverged(none))
   expect resonances(rows_at("100 100.5 101", [with_x(-1), answer, with_x(1)])) == []
+}
+
+// A row's first round has 32 or 64 segments, and it stops after three to five.
+type FirstRound = Int where 0 <= it <= 1
+type RoundCount = Int where 3 <= it <= 5
+type Stops = List<(FirstRound, RoundCount)> where 2 <= it.size <= 12
+type ErrorInOhms = Int where -6 <= it <= 6
+
+// This knows nothing of the rule. The antenna's X crosses zero once, by an ohm for each row, and
+// each segment count has its own error.
+test "an X that crosses zero once has one finding, wherever each row stopped refining" (
+  stops: Stops,
+  errors: [ErrorInOhms; 6],
+  is_rising: Bool,
+) {
+  loads = List.filled_by(stops.size, row => {
+    (first, count) = stops[row]
+    x = F64(row - stops.size / 2) * if is_rising { 1.0 } else { -1.0 }
+    refined(32 << first, errors[first..first + count].map(error => x + F64(error)))
+  })
+
+  found = resonances(rows_at("100:102:0.1", loads.map(each_load => Answer.converged(each_load))))
+  is_negative = loads.map(each_load => each_load.impedance.im < 0)
+  is_seen = is_negative.find(is_rising) is some(start) and is_negative[start..].has(not is_rising)
+  expect found.map(resonance => resonance.is_rising) == if is_seen { [is_rising] } else { [] }
 }
 
 test "a band takes in an SWR that's exactly the limit, but not one that rounds to it" {

@@ -122,7 +122,7 @@ fn summary_row(entry: Row) -> Text {
 }
 
 fn load_cells(load: Load?) -> List<Text> {
-  some(Load { impedance, swr }) = load else return ["-", "-", "-"]
+  some(Load { impedance, swr, .. }) = load else return ["-", "-", "-"]
   [precise(impedance.re), precise(impedance.im), rough(swr)]
 }
 

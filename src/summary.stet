@@ -2,11 +2,12 @@
 import ./complex { Complex }
 import ./dipole { Positive }
 import ./frequency { Frequency }
-import ./refinement { Outcome }
+import ./refinement { Outcome, Rounds }
 import ./swr
 
-// A result that an antenna could have, and the SWR that it gives on the user's line.
-pub data Load { impedance: Complex, swr: F64 } where swr > 0
+// A result that an antenna could have, the SWR that it gives on the user's line, and the rounds
+// that led to it.
+pub data Load { impedance: Complex, swr: F64, rounds: Rounds } where swr > 0
 
 pub type Answer = converged(Load) | unconverged(Load?)
 
@@ -39,15 +40,19 @@ pub fn rows(frequencies: [Frequency], outcomes: [Outcome], line: Positive) -> Li
   sorted
 }
 
-// An answer only counts as converged if refining converged, and its impedance is the last round's.
+// An answer only counts as converged if refining converged.
 spec fn stands_for(answer: Answer, outcome: Outcome) -> Bool {
-  latest = outcome.rounds.impedances.last()
   match answer {
-    :converged(load) => outcome.verdict is :converged and identical(latest, some(load.impedance))
-    :unconverged(some(load)) =>
-      outcome.verdict is :stopped(_, _) and identical(latest, some(load.impedance))
-    :unconverged(none) => outcome.verdict is :unphysical or latest is none
+    :converged(load) => outcome.verdict is :converged and is_result_of(load, outcome)
+    :unconverged(some(load)) => outcome.verdict is :stopped(_, _) and is_result_of(load, outcome)
+    :unconverged(none) => outcome.verdict is :unphysical or outcome.rounds.impedances.is_empty()
   }
+}
+
+// It has the outcome's rounds, and its impedance is the last round's.
+spec fn is_result_of(load: Load, outcome: Outcome) -> Bool {
+  identical(load.rounds, outcome.rounds)
+    and identical(outcome.rounds.impedances.last(), some(load.impedance))
 }
 
 fn answer_for(outcome: Outcome, line: Positive) -> Answer {
@@ -55,6 +60,6 @@ fn answer_for(outcome: Outcome, line: Positive) -> Answer {
 
   if outcome.verdict is :unphysical { return :unconverged(none) }
   impedance = outcome.rounds.impedances.last() else return :unconverged(none)
-  load = Load { impedance, swr: swr.of(impedance, line) }
+  load = Load { impedance, swr: swr.of(impedance, line), rounds: outcome.rounds }
   if outcome.verdict is :converged { :converged(load) } else { :unconverged(load) }
 }

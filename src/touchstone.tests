@@ -1,4 +1,5 @@
 import ./frequency
+import ./refinement { Rounds }
 import ./summary { Answer }
 import ./swr
 
@@ -52,7 +53,7 @@ test "S is finite and on the chart, however bad the match is" {
 }
 
 fn load_of(re: F64, im: F64) -> Load {
-  Load { impedance: Complex { re, im }, swr: swr.of(Complex { re, im }, 50) }
+  Load { impedance: Complex { re, im }, swr: swr.of(Complex { re, im }, 50), rounds: Rounds {} }
 }
 
 fn row_at(megahertz: Str, answer: Answer) -> Row {
