@@ -15,6 +15,7 @@
 9. A frequency's rounds and answer are the same whether it's typed alone or in a range, with a summary or without.
 10. Turned back into an impedance, each line of a Touchstone file gives its row's R and X, up to an SWR of 1e9.
 11. A failed write never leaves me half a file, or spoils the old one.
+12. Between close rows, no finding goes against the way X moves at their highest shared segment count.
 
 ## Other rules
 - A tolerance is a percentage or ohms, and three rounds have to agree.
@@ -36,7 +37,9 @@
 - SWR is written to four significant digits, which are right however large it is. The findings use unrounded values.
 - Two rows are close if the higher frequency is at most 2% above the lower, exactly, in the decimals typed.
 - The findings are, in order: the lowest SWR of the converged rows, with a tie going to the lower frequency; the resonances; the matched bands; and the count of unconverged rows, if there are any.
-- There's a resonance wherever two adjacent rows both converged and just one has a negative X. Zero isn't negative. It's an antiresonance if X falls, and it's only given a frequency if the rows are close. "resonance: none found" means that there's neither kind.
+- X changes sign wherever two adjacent rows both converged and just one has a negative X. Zero isn't negative. Between close rows, that only counts if X also moves that way at the highest segment count that both solved. An X that's the same there doesn't move.
+- A sign change that counts, between close rows or not, is left out if the last finding given is of the same kind, that finding's upper row is close to this one's lower row, and no unconverged row lies between them.
+- Each other one that counts is a resonance, or an antiresonance if X falls. It's only given a frequency if the rows are close. "resonance: none found" means that there's neither kind.
 - A matched band is a run of adjacent rows that can't be extended, all converged with an SWR at most the limit, and each close to the next.
 - `--max-swr` is 2 by default. It has to be over 1 and at most 1e20, and to come with `--line`. One that's so near 1 that it would be written as 1 is refused.
 - `--touchstone FILE` has to come with `--line`. FILE can't be empty or `-`.

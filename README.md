@@ -64,6 +64,11 @@ above the lower.
 - **The lowest SWR** is that of the converged rows. A tie goes to the lower frequency.
 - **A resonance** is where X changes sign between adjacent rows that both converged. It's an
   antiresonance if X falls. If the rows are close, `near` says where a straight line between them is zero.
+  Rows can converge at different segment counts, which puts a small step in X. So for both kinds:
+  - A sign change between close rows only counts if X also moves that way at the highest segment count
+    that both rows solved.
+  - One that counts is still left out if the last finding given is of the same kind, that finding's upper
+    row is close to this one's lower row, and no unconverged row lies between them.
 - **A matched band** is a run of converged rows, each close to the next, whose SWR is at most `--max-swr`
   (2 by default).
 - **Unconverged rows** are left out of those findings, and counted on a last line.
@@ -71,6 +76,10 @@ above the lower.
 **The findings know only the frequencies that were solved.** Between two rows, the SWR may be lower than
 the lowest or higher than the limit, and X may cross zero and come back. A band may go on past its first
 or last row. "None found" doesn't mean that there's none, so use a finer step where it matters.
+
+**A resonance is only placed as well as X is known,** so `near` has more digits than are sure.
+`-l 1 -r 0.001 -z 50 143.1:143.5:0.01` says "near 143.433", and with `-t 0.1% -m 0.01` it says "near
+143.272". A very narrow sweep can miss a resonance altogether, so leave some room on each side.
 
 A sweep of this wire at 10,000 frequencies takes about 5 s and 7 MB.
 
@@ -150,13 +159,13 @@ Proved, in the program's floating-point arithmetic, of the values that were read
 - **Ranges.** Given its three numbers as exact fractions, a range is exactly FROM, FROM + STEP and so on,
   up to the last that isn't beyond TO. It's refused just if FROM is above TO, or there'd be over 10,000.
 - **The summary's rows.** With `--line`, one summary follows the last answer. Each distinct frequency has
-  one row, in rising order. A row's impedance is that frequency's last round's, and it only counts as
-  converged if refining converged.
+  one row, in rising order. A row's rounds are that frequency's, its impedance is the last of them, and
+  it only counts as converged if refining converged.
 - **The findings.** None rests on an unconverged row, or reaches across one. Given each row's SWR, the
   lowest SWR, the resonances and the matched bands are at just the rows that the rules above say, and a
-  resonance has a `near` exactly when its rows are close. That's proved of the rows, and not of the
-  antenna: in a fine sweep, X can step back across zero by less than its allowance, and be reported as an
-  antiresonance and a second resonance that aren't real (see REVIEWS.md).
+  resonance has a `near` exactly when its rows are close. Between close rows, no finding goes against
+  the way X moves at their highest shared segment count. That's all proved of the rows, and not of the
+  antenna.
 - **The Touchstone file** is made from the summary's own rows, with your length, radius and line. Each row
   that has an R and X gives a line, no other row does, and an unconverged row's line ends with its label.
 - **Saving.** The file is only saved if you ask for it, after the summary has been printed with no output

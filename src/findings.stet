@@ -41,19 +41,26 @@ spec fn beats(lowest: Lowest, at: Int, swr: F64) -> Bool {
 }
 
 pub fn resonances(rows: [Row]) -> List<Resonance> {
-  // Each is between adjacent rows that both converged, and none is left out or given twice.
+  // Each is a sign change that counts, and none repeats the one before it.
   claim every resonance in result { is_resonance(rows, resonance) }
-  claim every i in 0..rows.size - 1 {
-    if changes_sign(rows, i) { result.any(resonance => resonance.lower == i) }
+  claim every i in 1..result.size {
+    result[i - 1].lower < result[i].lower and not repeats(rows, result[i - 1], result[i].lower)
   }
 
-  claim every i in 1..result.size { result[i - 1].lower < result[i].lower }
+  // One that counts is only left out if it repeats the last that was given.
+  claim every i in 0..(result.first()?.lower else rows.size - 1) { not counts(rows, i) }
+  claim every i in 1..result.size { has_only_repeats(rows, result[i - 1], result[i].lower) }
+  claim if result.last() is some(given) { has_only_repeats(rows, given, rows.size - 1) }
 
   var found = List<Resonance>()
   for lower in 0..rows.size - 1 {
     invariant every resonance in found { resonance.lower < lower and is_resonance(rows, resonance) }
+    invariant every i in 0..(found.first()?.lower else lower) { not counts(rows, i) }
+    invariant if found.last() is some(given) { has_only_repeats(rows, given, lower) }
 
-    if resonance_above(rows, lower) is some(resonance) { found.push(resonance) }
+    resonance = resonance_above(rows, lower) else continue
+    if found.last() is some(given) and is_repeat(rows, given, resonance) { continue }
+    found.push(resonance)
   }
 
   found
@@ -65,9 +72,35 @@ fn resonance_above(rows: [Row], lower: Int) -> Resonance? {
   (x_below, x_above) = (below.impedance.im, above.impedance.im)
   if (x_below < 0) == (x_above < 0) { return none }
 
+  is_rising = x_below < 0
   (from, to) = (rows[lower].frequency, rows[lower + 1].frequency)
+  if not from.is_close_to(to) { return Resonance { lower, is_rising, near: none } }
+
+  // If the rows stopped at different segment counts, that alone can take X across zero.
+  (alike_below, alike_above) = try reactances_cut_alike(below.rounds, above.rounds)
+  moves_that_way = if is_rising { alike_below < alike_above } else { alike_below > alike_above }
+  if not moves_that_way { return none }
+
   zero = from.megahertz + (to.megahertz - from.megahertz) * (x_below / (x_below - x_above))
-  Resonance { lower, is_rising: x_below < 0, near: if from.is_close_to(to) { zero } else { none } }
+  Resonance { lower, is_rising, near: zero }
+}
+
+// Returns the X of each at the highest segment count that both solved.
+fn reactances_cut_alike(a: Rounds, b: Rounds) -> (F64, F64)? {
+  count = try a.segments.filter(solved => b.segments.has(solved)).max()
+  (try reactance_at(a, count), try reactance_at(b, count))
+}
+
+fn reactance_at(rounds: Rounds, count: Int) -> F64? {
+  rounds.impedances.get(try rounds.segments.find(count))?.im
+}
+
+// After X has stepped back across zero, it crosses again at what's really the same resonance.
+fn is_repeat(rows: [Row], given: Resonance, next: Resonance) -> Bool {
+  upper = given.lower + 1
+  given.is_rising == next.is_rising
+    and rows[upper].frequency.is_close_to(rows[next.lower].frequency)
+    and rows[upper..next.lower].all(row => row.answer is :converged(_))
 }
 
 spec fn changes_sign(rows: [Row], lower: Int) -> Bool {
@@ -77,11 +110,36 @@ spec fn changes_sign(rows: [Row], lower: Int) -> Bool {
     and (below.impedance.im < 0) != (above.impedance.im < 0)
 }
 
+spec fn is_negative(row: Row) -> Bool { row.answer is :converged(load) and load.impedance.im < 0 }
+
+spec fn counts(rows: [Row], lower: Int) -> Bool {
+  changes_sign(rows, lower)
+    and if are_close(rows[lower].frequency, rows[lower + 1].frequency) {
+      moves(rows, lower, is_negative(rows[lower]))
+    }
+}
+
 spec fn is_resonance(rows: [Row], resonance: Resonance) -> Bool {
   lower = resonance.lower
-  changes_sign(rows, lower)
-    and resonance.is_rising == (rows[lower].answer is :converged(below) and below.impedance.im < 0)
+  counts(rows, lower)
+    and resonance.is_rising == is_negative(rows[lower])
     and (resonance.near is not none) == are_close(rows[lower].frequency, rows[lower + 1].frequency)
+}
+
+// Says that the sign change above the row at `lower` is of the same kind as `given` and close to
+// it, with no unconverged row between them.
+spec fn repeats(rows: [Row], given: Resonance, lower: Int) -> Bool {
+  0 <= given.lower < lower < rows.size
+    and given.is_rising == is_negative(rows[lower])
+    and are_close(rows[given.lower + 1].frequency, rows[lower].frequency)
+    and every i in given.lower + 1..lower { rows[i].answer is :converged(_) }
+}
+
+// Says that every sign change that counts, after `given` and before the row at `end`, repeats it.
+spec fn has_only_repeats(rows: [Row], given: Resonance, end: Int) -> Bool {
+  every i in given.lower + 1..end {
+    if counts(rows, i) { repeats(rows, given, i) }
+  }
 }
 
 // Says that X rises from the row at `lower` to the next, or falls, at the highest segment count

@@ -17,6 +17,8 @@ fn refined(first: Int, reactances: [F64]) -> Load {
 
 fn with_x(reactance: F64) -> Answer { :converged(load(reactance, 1)) }
 
+fn with_rounds(first: Int, reactances: [F64]) -> Answer { :converged(refined(first, reactances)) }
+
 fn with_swr(swr: F64) -> Answer { :converged(load(0, swr)) }
 
 fn rows_at(megahertz: Str, answers: [Answer]) -> List<Row> {
@@ -57,6 +59,48 @@ test "a reactance of zero isn't negative" {
 test "a resonance never rests on an unconverged row, or reaches across one" {
   answer: Answer = each(:unconverged(load(-1, 1)), :unconverged(load(1, 1)), :unconverged(none))
   expect resonances(rows_at("100 100.5 101", [with_x(-1), answer, with_x(1)])) == []
+}
+
+test "a sign change between close rows counts just if X moves that way at their last shared count" {
+  // They share 64 and 128 segments, and X moves the other way at 64.
+  (sign, change) = (each(1.0, -1.0), each(0.5, 0.0, -0.5))
+  below = with_rounds(32, [-3, -2, -1.0].map(x => sign * x))
+  above = with_rounds(64, [-2 - change, -1 + change, 1].map(x => sign * x))
+  found = Resonance { lower: 0, is_rising: sign > 0, near: 101 }
+  expect resonances(rows_at("100 102", [below, above])) == if change > 0 { [found] } else { [] }
+  expect resonances(rows_at("100 102.01", [below, above])) == [Resonance { ..found, near: none }]
+}
+
+// X crosses zero after the first row, and steps back at the third, which stopped a round sooner.
+fn stepping_back(sign: F64) -> List<Answer> {
+  [
+    with_rounds(32, [-4 * sign, -sign]),
+    with_rounds(32, [-2 * sign, sign]),
+    with_rounds(32, [-sign]),
+  ]
+}
+
+fn found_at(megahertz: Str, answers: [Answer]) -> List<Int> {
+  resonances(rows_at(megahertz, answers)).map(resonance => resonance.lower)
+}
+
+test "a second finding of a kind is only left out if it's close to the upper row of the first" {
+  sign = each(1.0, -1.0)
+  answers = stepping_back(sign) + [with_x(-sign), with_x(sign)]
+  expect found_at("99 100 101 102 103", answers) == [0]
+  expect found_at("99 100 101 102.01 103", answers) == [0, 3]
+}
+
+test "a repeat is measured from the last finding that was given, and not from one left out" {
+  answers = stepping_back(1) + [with_rounds(32, [-0.5, 1]), with_x(-0.25), with_x(1)]
+  expect found_at("99 100 100.5 101 102 103", answers) == [0]
+  expect found_at("99 100 100.5 101 102.01 103", answers) == [0, 4]
+}
+
+test "a second finding of a kind stays if an unconverged row or the other kind lies between" {
+  answer: Answer = each(:unconverged(load(-1, 1)), :unconverged(none))
+  expect found_at("100:101:0.1", stepping_back(1) + [answer, with_x(-1), with_x(1)]) == [0, 4]
+  expect found_at("100:101:0.1", [-1.0, 1.0, -1.0, 1.0].map(with_x)) == [0, 1, 2]
 }
 
 // A row's first round has 32 or 64 segments, and it stops after three to five.

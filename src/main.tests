@@ -7,6 +7,7 @@ import server/scenarios {
 import ./complex { Complex }
 import ./dipole { Dipole }
 import ./moments
+import ./refinement { Rounds }
 
 fn with_tool(scene: fn()) { scenarios.run(main, autostart: false, scene) }
 
@@ -715,7 +716,7 @@ type LimitInTenths = Int where 11 <= it <= 99
 
 data Sweep { ranges: [(Start, Step, Steps); 3], line: LineOhms, limit: LimitInTenths }
 
-data ModelRow { megahertz: Int, impedance: Complex, swr: F64, has_converged: Bool }
+data ModelRow { megahertz: Int, impedance: Complex, swr: F64, has_converged: Bool, rounds: Rounds }
 
 fn Sweep.expected_rows(self, percent: Positive) -> List<ModelRow> {
   var rows = List<ModelRow>()
@@ -732,7 +733,13 @@ fn Sweep.expected_rows(self, percent: Positive) -> List<ModelRow> {
     impedance = outcome.rounds.impedances.last() else panic("it has rounds")
     g = (impedance - line).abs() / (impedance + line).abs()
     has_converged = outcome.verdict is :converged
-    rows.push(ModelRow { megahertz, impedance, swr: (1 + g) / (1 - g), has_converged })
+    rows.push(ModelRow {
+      megahertz,
+      impedance,
+      swr: (1 + g) / (1 - g),
+      has_converged,
+      rounds: outcome.rounds,
+    })
   }
 
   rows
@@ -755,6 +762,15 @@ fn is_run(rows: [ModelRow], first: Int, last: Int, limit: F64) -> Bool {
   rows[first..last + 1].all(row => row.has_converged and row.swr <= limit)
 }
 
+// How far X moves from one row to another, at the highest segment count that both solved.
+fn shared_change(from: Rounds, to: Rounds) -> F64 {
+  for i, count in reverse from.segments {
+    if to.segments.find(count) is some(j) { return to.impedances[j].im - from.impedances[i].im }
+  }
+
+  panic("close rows that converged share a count")
+}
+
 // A plain model of the findings, from NOTES.md.
 fn expected_findings(rows: [ModelRow], limit: F64) -> List<Text> {
   var lines = List<Text>()
@@ -764,11 +780,22 @@ fn expected_findings(rows: [ModelRow], limit: F64) -> List<Text> {
     none => "lowest SWR: none found"
   })
 
+  var given: (Bool, Int)? = none  // Whether the last finding rose, and its upper row's frequency.
   for lower in 0..rows.size - 1 {
     (a, b) = (rows[lower], rows[lower + 1])
+    if not (a.has_converged and b.has_converged) {
+      given = none
+      continue
+    }
+
     if [a, b].count(row => row.impedance.im < 0) != 1 { continue }
-    if not (a.has_converged and b.has_converged) { continue }
     slope = (b.impedance.im - a.impedance.im) / F64(b.megahertz - a.megahertz)
+    if are_close(rows, lower) and shared_change(a.rounds, b.rounds) * slope <= 0 { continue }
+    if given is some((rose, upper)) and rose == (slope > 0) and a.megahertz * 100 <= upper * 102 {
+      continue
+    }
+
+    given = (slope > 0, b.megahertz)
     zero = formatted(F64(a.megahertz) - a.impedance.im / slope, "%#.6g")
     near = if are_close(rows, lower) { ", near {zero}" } else { "" }
     anti = if slope < 0 { "anti" } else { "" }
