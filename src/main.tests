@@ -136,6 +136,7 @@ test "a small reactance that's still moving under a large resistance is unconver
              512        3.906      2537.60      245.422         0.43        1.812
     unconverged: Z = 2537.60 + j245.422 ohm
       The next round needs 1024 segments, which would be shorter than the limit of 2 radii.
+    warning: R is over 1000 ohm, so this answer depends on the feed gap.
 
     """
   with_tool(() => {
@@ -154,6 +155,7 @@ test "a reactance that's over its floor but under R is held to a share of itself
              512        3.906      2152.34      814.588      -0.2439        1.374
     converged: Z = 2152.34 + j814.588 ohm
       R and X both stayed within 2% over the last 3 rounds.
+    warning: R is over 1000 ohm, so this answer depends on the feed gap.
 
     """
   with_tool(() => {
@@ -189,6 +191,7 @@ test "the floor is a tenth of a resistance that's over 1,000 ohms" with scenario
             1024        19.53      4921.13      233.982       0.2129       0.5181
     converged: Z = 4921.13 + j233.982 ohm
       R stayed within 2%, and X within 9.842 ohm, over the last 3 rounds.
+    warning: R is over 1000 ohm, so this answer depends on the feed gap.
 
     """
   with_tool(() => {
@@ -346,6 +349,45 @@ test "a wire that isn't thin gets a warning, even if a low limit lets it converg
     result = run_command("-m 0.01 -t 10% {arguments}")
     expect result.exit_code == 0
     expect result.stdout.contains("\nwarning: the radius is over 2%") == is_warned
+  })
+}
+
+const gap_warning = "warning: R is over 1000 ohm, so this answer depends on the feed gap."
+
+test "a full-wave answer warns that it depends on the feed gap" with scenarios {
+  with_tool(() => {
+    result = run_command("-l 40 -r 0.001 7.1")
+    expect result.exit_code == 0
+      and result.stdout.lines().last_items(3) == [
+        "converged: Z = 5497.05 + j1111.99 ohm",
+        "  R and X both stayed within 2% over the last 3 rounds.",
+        gap_warning,
+      ]
+  })
+}
+
+test "it's the last round's R that decides the warning about the gap" with scenarios {
+  stdout = """
+    12.33 MHz: 0.8226 wavelengths long, with a 0.4 m feed gap
+        segments   radii each      R (ohm)      X (ohm)  change in R  change in X
+              32          625      1013.52      1714.66
+              64        312.5      1009.14      1712.07       -4.388       -2.595
+             128        156.2      997.843      1706.01       -11.29       -6.057
+    converged: Z = 997.843 + j1706.01 ohm
+      R and X both stayed within 2% over the last 3 rounds.
+
+    12.34 MHz: 0.8232 wavelengths long, with a 0.4 m feed gap
+        segments   radii each      R (ohm)      X (ohm)  change in R  change in X
+              32          625      1021.71      1721.05
+              64        312.5      1017.26      1718.44       -4.449        -2.61
+             128        156.2      1005.82      1712.36       -11.44       -6.081
+    converged: Z = 1005.82 + j1712.36 ohm
+      R and X both stayed within 2% over the last 3 rounds.
+    warning: R is over 1000 ohm, so this answer depends on the feed gap.
+
+    """
+  with_tool(() => {
+    expect run_command("-l 20 -r 0.001 12.33 12.34") == CommandResult { stdout }
   })
 }
 
