@@ -682,8 +682,9 @@ fn check_against_model(request: Request) {
   (rounds, has_converged) = request.expected_rounds()
   expect result.exit_code == if has_converged { 0 } else { 1 }
 
-  lines = result.stdout.lines().filter(line => not line.starts_with("warning: "))
-  expect lines.size == rounds.size + 4
+  lines = result.stdout.lines().filter(line => not line.starts_with("warning: the radius "))
+  is_gap_sensitive = rounds.last() is some(round) and round.1.re > 1000
+  expect lines[rounds.size + 4..].join("\n") == if is_gap_sensitive { gap_warning } else { "" }
   for index, (count, impedance) in rounds {
     cells = lines[index + 2].words().list()
     expect cells.size == if index == 0 { 4 } else { 6 }

@@ -43,8 +43,15 @@ pub fn conclusion(criteria: Criteria, outcome: Outcome) -> Text {
   claim result.starts_with("unconverged: ") == (outcome.verdict is not :converged)
 
   // The label is followed by the last round's impedance, if there is one, and then by the reason.
+  // A warning follows just if an antenna could have that impedance, and its R is over 1,000 ohms.
   claim if outcome.rounds.impedances.last() is some(last) {
-    result == "{label(outcome.verdict)}: Z = {ohms(last)}\n  {reason(criteria, outcome)}\n"
+    result
+      == "{label(outcome.verdict)}: Z = {ohms(last)}\n  {reason(criteria, outcome)}\n"
+        + if last.re > 1000 and outcome.verdict is not :unphysical {
+          "warning: R is over 1000 ohm, so this answer depends on the feed gap.\n"
+        } else {
+          ""
+        }
   } else {
     result == "{label(outcome.verdict)}: no result\n  {reason(criteria, outcome)}\n"
   }
