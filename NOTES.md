@@ -28,6 +28,7 @@
 - A length that's exactly on a limit, in the decimals that were typed, is within it. That goes for the shortest segment, the first round's longest, and the warning below. To allow for rounding, lengths that agree to a part in 1e15 count as equal.
 - Frequencies are solved one at a time, in the order given. One that's unconverged doesn't stop the rest.
 - A radius over 2% of the length or of the wavelength gets a warning, and is still solved.
+- An answer whose unrounded R is over 1,000 ohms is gap-sensitive, converged or not, unless no antenna could have it. A warning follows its reason, and changes neither the verdict nor the exit code.
 - A round whose resistance isn't positive, or that isn't finite, ends that frequency as unconverged.
 - Two limits are the machine's and not the spec's. Each number has to be from 1e-20 to 1e20, so that the arithmetic can't overflow. Refining stops as unconverged after 2^24 segments, a round that would take about a week.
 - A frequency with a colon is a range, `FROM:TO:STEP`. It stands for FROM, FROM + STEP and so on, never beyond TO, worked out in the decimals that were typed, however many digits they have.

@@ -39,6 +39,23 @@ Build it with `stet release -o out/dipole`. Lengths are in meters, and frequenci
 Each round takes four times as long as the one before. 8,192 segments take about 0.2 s, and 131,072
 about 40 s and 10 MB.
 
+## The feed gap
+The source is spread over a gap of 2% of the length or of the wavelength, whichever is shorter, and you
+can't set it. A high impedance depends on that gap. So an answer whose R is over 1,000 ohms is
+*gap-sensitive*, converged or not, and says so. This is an 80 m dipole used on 40 m:
+
+    $ out/dipole --length 40 --radius 0.001 7.1
+    7.1 MHz: 0.9473 wavelengths long, with a 0.8 m feed gap
+    …
+    converged: Z = 5497.05 + j1111.99 ohm
+      R and X both stayed within 2% over the last 3 rounds.
+    warning: R is over 1000 ohm, so this answer depends on the feed gap.
+
+With a 5 cm center insulator it's about 5700 - j340 ohms, so you'd tune out the wrong sign.
+
+**Impedances without the warning can still move by about a tenth,** and R alone by more. At 8.244 MHz,
+that insulator takes the same wire from 783 - j2089 ohms to 644 - j1918.
+
 ## Sweeping a band
 A frequency may be a range, `FROM:TO:STEP`, of up to 10,000 frequencies. It stands for FROM, FROM + STEP
 and so on, never beyond TO, exactly as if you'd typed those decimals. Ranges and single frequencies may
@@ -108,8 +125,7 @@ stops before then leaves it alone. If it can't be written, the message names it 
 ## The method
 It solves Pocklington's equation by Galerkin's method, with sinusoidal currents on equal segments. The
 kernel is that of a tube, and is integrated by Gauss-Legendre rules. The source is a uniform field
-across a gap of 2% of the length or of the wavelength, whichever is shorter. Where the impedance is
-high, as on a full-wave dipole, it depends on that gap, and a real feed's may differ.
+across the feed gap.
 
 The tolerance bounds the change between rounds, and not the error. slow/trial.py tries 2,000 dipoles, from
 0.02 to 12 wavelengths and from 200 to 100,000 radii long, at the default limit. It compares each
@@ -146,7 +162,8 @@ Proved, in the program's floating-point arithmetic, of the values that were read
   within your limit and at most a quarter of a wavelength.
 - **The answer.** Its label is "converged" exactly when refining converged, and its impedance is the last
   round's. If segments would have been too short, it says so. If X was measured against its floor, the
-  answer never says "R and X both stayed within" your percentage.
+  answer never says "R and X both stayed within" your percentage. It warns about the feed gap exactly
+  when its R is over 1,000 ohms and an antenna could have it.
 - **The exit code** is 0 if every frequency converged, 1 if any didn't, 3 or 141 if output was lost, and
   3 if the Touchstone file couldn't be saved.
 - **Neither part hides the other.** With a tolerance of up to 10%, an answer can't converge if R just
@@ -183,7 +200,7 @@ Only tested:
   approach agrees within 0.1%. Those solvers were written for this project and have the same feed gap,
   and no outside program or measurement was used.
 - Reading the command line, and refusing a bad one. That a decimal that's exactly on a limit is within it.
-- The text: the heading, the warning, each row's digits and columns, and the rest of each reason. The
+- The text: the heading and its warning, each row's digits and columns, and the rest of each reason. The
   rows and the answer are read back, and compared with a plain model of refining on generated wires.
   What a converged answer says of its rounds is checked against the rows above it. That includes the
   ohms that it gives as X's allowance, and that their rounding never leaves X's change outside them.

@@ -277,7 +277,7 @@ test "what a converged answer says of its rounds is true of the rows above it" w
       result = run_command("-l 1 -r {radius} -t {percent}% {megahertz}")
       if result.exit_code != 0 { continue }
       converged += 1
-      lines = result.stdout.lines()
+      lines = result.stdout.lines().filter(line => line != gap_warning)
       (rows, reason) = (lines[..lines.size - 2].last_items(3).map(read_row), lines[lines.size - 1])
 
       // The rows are rounded to six digits, which is worth 0.001%.

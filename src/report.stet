@@ -10,6 +10,8 @@ import ./tolerance { Tolerance, floor_for, is_reactance_under_floor, rounds_to_a
 const thick_wire_warning =
   "warning: the radius is over 2% of the length or the wavelength, so this isn't a thin wire.\n"
 
+const feed_gap_warning = "warning: R is over 1000 ohm, so this answer depends on the feed gap.\n"
+
 pub fn heading(dipole: Dipole) -> Text {
   wavelengths = rough(dipole.length / dipole.wavelength())
   "{dipole.megahertz} MHz: {wavelengths} wavelengths long, with a {rough(dipole.feed_gap())} m feed gap\n"
@@ -37,7 +39,7 @@ fn row(dipole: Dipole, segments: Int, impedance: Complex, previous: Complex?) ->
   columns(cells)
 }
 
-// Gives the last result with its label, and then why refining stopped.
+// Gives the last result with its label, then why refining stopped, and then any warning.
 pub fn conclusion(criteria: Criteria, outcome: Outcome) -> Text {
   claim result.starts_with("converged: ") == (outcome.verdict is :converged)
   claim result.starts_with("unconverged: ") == (outcome.verdict is not :converged)
@@ -63,6 +65,7 @@ pub fn conclusion(criteria: Criteria, outcome: Outcome) -> Text {
   }
 
   "{label(outcome.verdict)}: {answer}\n  {reason(criteria, outcome)}\n"
+    + (if outcome.is_gap_sensitive() { feed_gap_warning } else { "" })
 }
 
 fn label(verdict: Verdict) -> Str {

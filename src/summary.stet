@@ -58,8 +58,7 @@ spec fn is_result_of(load: Load, outcome: Outcome) -> Bool {
 fn answer_for(outcome: Outcome, line: Positive) -> Answer {
   claim stands_for(result, outcome)
 
-  if outcome.verdict is :unphysical { return :unconverged(none) }
-  impedance = outcome.rounds.impedances.last() else return :unconverged(none)
+  impedance = outcome.impedance() else return :unconverged(none)
   load = Load { impedance, swr: swr.of(impedance, line), rounds: outcome.rounds }
   if outcome.verdict is :converged { :converged(load) } else { :unconverged(load) }
 }
