@@ -466,6 +466,7 @@ test "a summary of a full-wave dipole, whose reactance falls" with scenarios {
     lowest SWR: 1.137 at 14.2 MHz
     antiresonance: between 14.2 and 14.4 MHz, near 14.2956
     SWR at most 1.1: none found
+    warning: 2 gap-sensitive
 
     """
   check_summary("-l 20 -r 0.001 14.2:14.4:0.2", "-z 4500 -s 1.1", 0, expected)
@@ -1055,6 +1056,71 @@ test "a result that's unconverged is labeled in the file too" with scenarios {
     saved = read_file("a.s1p") else panic("it was saved")
     expect saved.lines()[2..].map(line => line.ends_with(" ! unconverged")) == [false, true, false]
   })
+}
+
+// Returns what follows the three numbers on each of a file's lines.
+fn read_labels(file: Str) -> List<Text> {
+  saved = read_file(file) else panic("it was saved")
+  saved.lines()[2..].map(line => "{line[line.find_bytes(" !") else line.size..]}")
+}
+
+test "a wire that isn't thin is marked in the summary and in the file" with scenarios {
+  printed = """
+    summary for a line of 50 ohm
+             MHz      R (ohm)      X (ohm)          SWR       answer
+             128      58.0705     -24.4206        1.605    converged
+             130      61.8748     -19.6769        1.507    converged
+             132      65.9292     -15.0363        1.461    converged
+             134      70.2484     -10.5121        1.466    converged
+             136      74.8475     -6.12019        1.515    converged
+    lowest SWR: 1.461 at 132 MHz
+    resonance: none found
+    SWR at most 2: from 128 to 136 MHz
+    warning: 5 not thin
+
+    """
+  with_tool(() => {
+    check_same_output("-l 1 -r 0.03 -m 0.01 -z 50 128:136:2", "-o w.s1p", printed)
+    expect read_labels("w.s1p") == List.filled(5, " ! not thin")
+  })
+}
+
+test "a gap-sensitive row is marked once, and still takes part in the findings" with scenarios {
+  printed = """
+    summary for a line of 50 ohm
+             MHz      R (ohm)      X (ohm)          SWR       answer
+             3.6      69.0103     -25.4085        1.705    converged
+             7.1      5497.05      1111.99        114.4    converged
+    lowest SWR: 1.705 at 3.6 MHz
+    resonance: between 3.6 and 7.1 MHz
+    SWR at most 2: at 3.6 MHz
+    warning: 1 gap-sensitive
+
+    """
+  with_tool(() => {
+    check_same_output("-l 40 -r 0.001 -z 50 3.6 7.1 7.10", "-o 80m.s1p", printed)
+    expect read_labels("80m.s1p") == ["", " ! gap-sensitive"]
+  })
+}
+
+test "an unconverged row's warnings are counted too, but not those of a row of dashes"
+    with scenarios {
+  expected = """
+    summary for a line of 50 ohm
+             MHz      R (ohm)      X (ohm)          SWR       answer
+            0.01  2.05196e-07 -5.93651e+06    3.435e+18    converged
+             273      2038.01     -202.750        41.16  unconverged
+            6100      98.3623     -84.7611        3.663  unconverged
+         2000000            -            -            -  unconverged
+    lowest SWR: 3.435e+18 at 0.01 MHz
+    resonance: none found
+    SWR at most 2: none found
+    left out: 3 unconverged
+    warning: 1 not thin
+    warning: 1 gap-sensitive
+
+    """
+  check_summary("-l 1 -r 0.001 0.01 273 6100 2000000", "-z 50 -o lf.s1p", 1, expected)
 }
 
 test "a kill, a power loss or a failing disk leaves the old file or the whole new one"
