@@ -860,6 +860,8 @@ fn expected_findings(rows: [ModelRow], limit: F64) -> List<Text> {
   if lines.size == before_bands { lines.push("SWR at most {limit}: none found") }
   left_out = rows.count(row => not row.has_converged)
   if left_out > 0 { lines.push("left out: {left_out} unconverged") }
+  gap_sensitive = rows.count(row => row.impedance.re > 1000)
+  if gap_sensitive > 0 { lines.push("warning: {gap_sensitive} gap-sensitive") }
   lines
 }
 
@@ -1042,7 +1044,9 @@ fn check_file(sweep: Sweep, percent: Positive) {
     (megahertz, found) = read_point(lines[index + 2], F64(sweep.line))
     expect megahertz == "{row.megahertz}"
     expect (found - row.impedance).abs() <= 1e-12 * row.impedance.abs()
-    expect lines[index + 2].cut('!').1 == if row.has_converged { none } else { " unconverged" }
+    expect read_labels("a.s1p")[index]
+      == (if row.impedance.re > 1000 { " ! gap-sensitive" } else { "" })
+        + (if row.has_converged { "" } else { " ! unconverged" })
   }
 }
 
@@ -1121,6 +1125,62 @@ test "an unconverged row's warnings are counted too, but not those of a row of d
 
     """
   check_summary("-l 1 -r 0.001 0.01 273 6100 2000000", "-z 50 -o lf.s1p", 1, expected)
+}
+
+// A wire that's one meter long. These reach thick and thin ones, at frequencies that give each sort
+// of answer, with at most 128 segments.
+type FewRadii = Int where 2 <= it <= 400
+type MostSegments = Int where 2 <= it <= 200
+type Tens = Int where 1 <= it <= 100
+
+data Survey { radii: FewRadii, most_segments: MostSegments, tens_of_megahertz: [Tens; 8] }
+
+// A warning that isn't known here has no way to reach the summary or the file, so it's a failure.
+fn label_for(warning: Str) -> Text {
+  if warning.ends_with("this isn't a thin wire.") { return "not thin" }
+  if warning == gap_warning { "gap-sensitive" } else { panic("it has no label: {warning}") }
+}
+
+// This knows nothing of when a warning is due. It reads them from the answers, as a user would.
+fn check_warnings_are_kept(survey: Survey) {
+  radii = F64(survey.radii)
+  wire = "-l 1 -r {1 / radii} -m {radii / F64(survey.most_segments)} -t 10%"
+  frequencies = survey.tens_of_megahertz.sorted().map(tens => "{tens}0")
+  printed = run_command("{wire} -z 50 -o a.s1p {frequencies.join(" ")}").stdout
+  var answers = printed.split_text("\n\n").map(part => "{part}")
+  ending = answers.pop() else panic("there's a summary")
+  answers.dedup()
+  answers.retain(text => not text.contains(": no result\n") and not text.contains("No antenna has"))
+
+  labels = read_labels("a.s1p")
+  warnings =
+    answers.map(text => text.lines().filter(line => line.starts_with("warning: ")).map(label_for))
+  expect labels.size == answers.size
+  var counts = ""
+  for label in ["not thin", "gap-sensitive"] {
+    expect labels.map(text => text.contains(" ! {label}"))
+      == warnings.map(given => given.has(label))
+    count = warnings.count(given => given.has(label))
+    if count > 0 { counts.add("warning: {count} {label}\n") }
+  }
+
+  expect ending[ending.find_bytes("warning: ") else ending.size..] == counts
+}
+
+test "every warning on an answer with an R and X reaches the summary and the file" (survey: Survey)
+    with scenarios {
+  with_tool(() => check_warnings_are_kept(survey))
+}
+
+test "warnings are kept for a wire that's only thin at some frequencies, or has rows of dashes"
+    with scenarios {
+  survey = Survey {
+    radii: each(2, 49, 50, 100, 400),
+    most_segments: each(4, 16, 128),
+    tens_of_megahertz: [14, 26, 26, 28, 29, 30, 60, 100],
+  }
+
+  with_tool(() => check_warnings_are_kept(survey))
 }
 
 test "a kill, a power loss or a failing disk leaves the old file or the whole new one"
