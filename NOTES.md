@@ -1,7 +1,7 @@
 # Notes
 
 ## Open questions
-- Is `! unconverged` wanted in a Touchstone file? The ticket gives a line to each row that has an R and X, and shows only three numbers on it. But an unconverged row can have an R and X, and rule 5 says that such a result is labeled. So its line ends with that comment, which the tools skip. They'll still plot the point.
+None.
 
 ## What must always hold
 1. The impedance is that of the antenna I described: it agrees with theory, and the power that goes in is the power that's radiated.
@@ -16,6 +16,7 @@
 10. Turned back into an impedance, each line of a Touchstone file gives its row's R and X, up to an SWR of 1e9.
 11. A failed write never leaves me half a file, or spoils the old one.
 12. Between close rows, no finding goes against the way X moves at their highest shared segment count.
+13. A warning on an answer that has an R and X always reaches my summary and my saved file.
 
 ## Other rules
 - A tolerance is a percentage or ohms, and three rounds have to agree.
@@ -38,6 +39,7 @@
 - SWR is written to four significant digits, which are right however large it is. The findings use unrounded values.
 - Two rows are close if the higher frequency is at most 2% above the lower, exactly, in the decimals typed.
 - The findings are, in order: the lowest SWR of the converged rows, with a tie going to the lower frequency; the resonances; the matched bands; and the count of unconverged rows, if there are any.
+- A row that has an R and X is not thin if its heading has the warning about the radius. The summary ends by counting those rows, and then the gap-sensitive ones, converged or not. A count of zero has no line, and these rows still take part in the findings.
 - X changes sign wherever two adjacent rows both converged and just one has a negative X. Zero isn't negative. Between close rows, that only counts if X also moves that way at the highest segment count that both solved. An X that's the same there doesn't move.
 - A sign change that counts, between close rows or not, is left out if the last finding given is of the same kind, that finding's upper row is close to this one's lower row, and no unconverged row lies between them.
 - Each other one that counts is a resonance, or an antiresonance if X falls. It's only given a frequency if the rows are close. "resonance: none found" means that there's neither kind.
@@ -45,7 +47,7 @@
 - `--max-swr` is 2 by default. It has to be over 1 and at most 1e20, and to come with `--line`. One that's so near 1 that it would be written as 1 is refused.
 - `--touchstone FILE` has to come with `--line`. FILE can't be empty or `-`.
 - FILE starts with a comment that gives the length and radius, and then `# MHZ S RI R` and the line's impedance. Each row of the summary that has an R and X follows, in order, as its frequency and the two parts of S = (Z - line) / (Z + line). If no row has them, the file has just its first two lines.
-- The line of an unconverged row ends with ` ! unconverged`, whichever limit stopped it.
+- A line ends with each label that's true of its row, in this order: ` ! not thin`, ` ! gap-sensitive` and ` ! unconverged`. An unconverged row keeps its line, whichever limit stopped it.
 - S comes from the unrounded Z, and each part has the fewest digits that read back exactly. A row whose SWR is over 1e9 still gets its line.
 - FILE is written after the summary is printed, and replaces any file of that name. A run that stops before then, or whose output was lost, leaves it alone.
 - If FILE can't be written, the message names it and the exit code is 3, even if a frequency was unconverged. No folder is made for it. Otherwise the option changes neither the output nor the exit code.

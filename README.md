@@ -88,7 +88,10 @@ above the lower.
     row is close to this one's lower row, and no unconverged row lies between them.
 - **A matched band** is a run of converged rows, each close to the next, whose SWR is at most `--max-swr`
   (2 by default).
-- **Unconverged rows** are left out of those findings, and counted on a last line.
+- **Unconverged rows** are left out of those findings, and counted after them.
+- **Warnings** come last, as in `warning: 5 not thin` and `warning: 1 gap-sensitive`. They count the rows
+  that have an R and X and whose answers had that warning. A wire is *not thin* if its radius is over 2% of
+  the length or the wavelength. These rows still take part in the findings.
 
 **The findings know only the frequencies that were solved.** Between two rows, the SWR may be lower than
 the lowest or higher than the limit, and X may cross zero and come back. A band may go on past its first
@@ -116,8 +119,12 @@ Each row of the summary that has an R and X gets a line: its frequency, and the 
 of S = (Z - line) / (Z + line). Up to an SWR of 1e9, S gives back the unrounded R and X, each within five
 parts in 1e7. Above that, R loses digits, and by about 1e16 it has none left.
 
-**An unconverged row's line ends with `! unconverged`.** That's a comment, so your tools will plot the
-point like any other. To leave those out, use `grep -v unconverged`.
+**A line ends with every label that's true of its row,** in this order:
+
+    ! not thin ! gap-sensitive ! unconverged
+
+Those are comments, so your tools will plot the point like any other. To leave out the unconverged ones,
+use `grep -v unconverged`.
 
 FILE is written after the summary is printed, and replaces any file of that name, all at once. A run that
 stops before then leaves it alone. If it can't be written, the message names it and the exit code is 3.
@@ -177,7 +184,8 @@ Proved, in the program's floating-point arithmetic, of the values that were read
   up to the last that isn't beyond TO. It's refused just if FROM is above TO, or there'd be over 10,000.
 - **The summary's rows.** With `--line`, one summary follows the last answer. Each distinct frequency has
   one row, in rising order. A row's rounds are that frequency's, its impedance is the last of them, and
-  it only counts as converged if refining converged.
+  it only counts as converged if refining converged. One with an R and X is held as not thin exactly when
+  it fails the heading's check of the radius, and as gap-sensitive exactly when R is over 1,000 ohms.
 - **The findings.** None rests on an unconverged row, or reaches across one. Given each row's SWR, the
   lowest SWR, the resonances and the matched bands are at just the rows that the rules above say, and a
   resonance has a `near` exactly when its rows are close. Between close rows, no finding goes against
@@ -185,6 +193,7 @@ Proved, in the program's floating-point arithmetic, of the values that were read
   antenna.
 - **The Touchstone file** is made from the summary's own rows, with your length, radius and line. Each row
   that has an R and X gives a line, no other row does, and an unconverged row's line ends with its label.
+  A line has the label of each of its row's warnings.
 - **Saving.** The file is only saved if you ask for it, after the summary has been printed with no output
   lost. Files are only touched by the library's all-or-nothing save. That save has a gap: on a FAT or exFAT
   disk, as many memory sticks are, a power cut can lose both the old file and the new.
@@ -208,6 +217,8 @@ Only tested:
   rounds and answer are the same in a range as alone, and with a summary as without.
 - The value of each SWR, up to 1e220, and of each `near`. The summary's text, and its count of unconverged
   rows, which are compared with a plain model on generated sweeps.
+- That the warnings printed with the answers are just those that the summary counts and the file labels,
+  on generated wires, and the order of a line's labels.
 - The Touchstone file's text, which is compared with a plain model on generated sweeps. That S reads back
   exactly, and gives R and X up to an SWR of 1e9. That a kill, a power loss, or a full or failing disk
   leaves the old file or the whole new one, on a simulated disk. No Smith chart tool or analyzer was tried.

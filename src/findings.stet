@@ -2,7 +2,7 @@
 import ./complex { Complex }
 import ./frequency { are_close }
 import ./refinement { Rounds }
-import ./summary { Row }
+import ./summary { Row, Warning }
 
 // X changes sign between the row at `lower` and the next. `near` is in megahertz.
 pub data Resonance { lower: Int, is_rising: Bool, near: F64? }
@@ -225,6 +225,10 @@ spec fn is_band(rows: [Row], max_swr: F64, band: Band) -> Bool {
 }
 
 pub fn unconverged_count(rows: [Row]) -> Int { rows.count(row => row.answer is :unconverged(_)) }
+
+pub fn warned_count(rows: [Row], warning: Warning) -> Int {
+  rows.count(row => row.load() is some(load) and load.warnings.has(warning))
+}
 
 // Whatever the rules above are, no finding rests on an unconverged row or reaches across one.
 pub proof fn unconverged_row_is_in_no_finding(rows: [Row], max_swr: F64, at: Int) {

@@ -12,6 +12,7 @@ fn refined(first: Int, reactances: [F64]) -> Load {
     impedance: impedances[impedances.size - 1],
     swr: 1,
     rounds: Rounds { segments, impedances },
+    warnings: [],
   }
 }
 

@@ -17,7 +17,7 @@ pub type Verdict =
 // Round i has `segments[i]` segments, and gave `impedances[i]`.
 pub data Rounds { segments: List<Int> = [], impedances: List<Complex> = [] }
 
-pub data Outcome { rounds: Rounds, verdict: Verdict }
+pub data Outcome { dipole: Dipole, rounds: Rounds, verdict: Verdict }
 
 // The last round's impedance, unless there's none or no antenna could have it.
 pub fn Outcome.impedance(self) -> Complex? {
@@ -36,7 +36,8 @@ pub fn refine<E>(dipole: Dipole, criteria: Criteria, on_round: fn(Rounds) fails 
 
   // The rounds are the solver's own, in order, and no solve is left out.
   claim if succeeds {
-    are_solves(dipole, result.rounds)
+    identical(result.dipole, dipole)
+      and are_solves(dipole, result.rounds)
       and moments.feed_impedance.calls.size == result.rounds.segments.size
   } except [on_round]
 
@@ -108,16 +109,16 @@ pub fn refine<E>(dipole: Dipole, criteria: Criteria, on_round: fn(Rounds) fails 
     }
 
     if mesh.limit(dipole, criteria.min_radii, segments) is some(limit) {
-      return Outcome { rounds, verdict: :stopped(limit, segments) }
+      return Outcome { dipole, rounds, verdict: :stopped(limit, segments) }
     }
 
     impedance = moments.feed_impedance(dipole, segments)
     rounds.segments.push(segments)
     rounds.impedances.push(impedance)
     on_round(rounds)
-    if not is_physical(impedance) { return Outcome { rounds, verdict: :unphysical } }
+    if not is_physical(impedance) { return Outcome { dipole, rounds, verdict: :unphysical } }
     if criteria.tolerance.has_settled(rounds.impedances) {
-      return Outcome { rounds, verdict: :converged }
+      return Outcome { dipole, rounds, verdict: :converged }
     }
 
     segments *= 2

@@ -35,8 +35,9 @@ test "settling in the last round that's allowed is converged" {
 }
 
 test "nothing is solved if the first round would break the limit" {
-  outcome = refine_quietly(in_wavelengths(0.5, 0.2), usual)
-  expect outcome == Outcome { rounds: Rounds {}, verdict: :stopped(:too_short, 2) }
+  dipole = in_wavelengths(0.5, 0.2)
+  expect refine_quietly(dipole, usual)
+    == Outcome { dipole, rounds: Rounds {}, verdict: :stopped(:too_short, 2) }
 }
 
 test "a resonant dipole converges, though its reactance changes sign" {

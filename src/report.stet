@@ -4,7 +4,7 @@ import ./complex { Complex }
 import ./dipole { Dipole, Positive }
 import ./findings { Band, Resonance }
 import ./refinement { Criteria, Outcome, Rounds, Verdict }
-import ./summary { Load, Row }
+import ./summary { Load, Row, Warning }
 import ./tolerance { Tolerance, floor_for, is_reactance_under_floor, rounds_to_agree }
 
 const thick_wire_warning =
@@ -144,6 +144,12 @@ pub fn summary_findings(rows: [Row], max_swr: F64) -> Text {
     + (if resonances.is_empty() { "resonance: none found\n" } else { resonances.join("") })
     + (if bands.is_empty() { "SWR at most {max_swr}: none found\n" } else { bands.join("") })
     + (if left_out == 0 { "" } else { "left out: {left_out} unconverged\n" })
+    + Warning.all.map(warning => warning_line(rows, warning)).join("")
+}
+
+fn warning_line(rows: [Row], warning: Warning) -> Text {
+  count = findings.warned_count(rows, warning)
+  if count == 0 { "" } else { "warning: {count} {warning.label}\n" }
 }
 
 fn lowest_line(rows: [Row]) -> Text {

@@ -37,6 +37,7 @@ test "only an R that's over 1,000 ohms, and that an antenna could have, is warne
     (F64.infinity(), 0.0, Verdict.unphysical, false),
   )
   rounds = Rounds { segments: [32], impedances: [Complex { re, im }] }
-  text = conclusion(Criteria { tolerance: :ohms(1), min_radii: 2 }, Outcome { rounds, verdict })
+  outcome = Outcome { dipole: Dipole { length: 1, radius: 0.001, megahertz: 273 }, rounds, verdict }
+  text = conclusion(Criteria { tolerance: :ohms(1), min_radii: 2 }, outcome)
   expect text.contains("\nwarning: R is over 1000 ohm") == is_warned
 }

@@ -5,13 +5,28 @@ import ./frequency { Frequency }
 import ./refinement { Outcome, Rounds }
 import ./swr
 
-// A result that an antenna could have, the SWR that it gives on the user's line, and the rounds
-// that led to it.
-pub data Load { impedance: Complex, swr: F64, rounds: Rounds } where swr > 0
+// What an answer can be warned of, in the order that the summary and the file give them.
+pub table Warning | label: Str {
+  not_thin        | "not thin"
+  gap_sensitive   | "gap-sensitive"
+}
+
+// A result that an antenna could have, the SWR that it gives on the user's line, the rounds that
+// led to it, and its answer's warnings.
+pub data Load { impedance: Complex, swr: F64, rounds: Rounds, warnings: List<Warning> }
+  where swr > 0
 
 pub type Answer = converged(Load) | unconverged(Load?)
 
 pub data Row { frequency: Frequency, answer: Answer }
+
+// Returns none for a row of dashes.
+pub fn Row.load(self) -> read Load? {
+  match @answer {
+    :converged(load) | :unconverged(some(load)) => load
+    :unconverged(none) => none
+  }
+}
 
 // Returns a row for each distinct frequency, in rising order. Frequency i gave `outcomes[i]`.
 pub fn rows(frequencies: [Frequency], outcomes: [Outcome], line: Positive) -> List<Row> {
@@ -49,16 +64,26 @@ spec fn stands_for(answer: Answer, outcome: Outcome) -> Bool {
   }
 }
 
-// It has the outcome's rounds, and its impedance is the last round's.
+// It has the outcome's rounds and warnings, and its impedance is the last round's.
 spec fn is_result_of(load: Load, outcome: Outcome) -> Bool {
   identical(load.rounds, outcome.rounds)
     and identical(outcome.rounds.impedances.last(), some(load.impedance))
+    and load.warnings.has(:not_thin) == not outcome.dipole.is_thin()
+    and load.warnings.has(:gap_sensitive) == (load.impedance.re > 1000)
 }
 
 fn answer_for(outcome: Outcome, line: Positive) -> Answer {
   claim stands_for(result, outcome)
 
   impedance = outcome.impedance() else return :unconverged(none)
-  load = Load { impedance, swr: swr.of(impedance, line), rounds: outcome.rounds }
+  warnings = Warning.all.filter(warning => is_warned_of(outcome, warning))
+  load = Load { impedance, swr: swr.of(impedance, line), rounds: outcome.rounds, warnings }
   if outcome.verdict is :converged { :converged(load) } else { :unconverged(load) }
+}
+
+fn is_warned_of(outcome: Outcome, warning: Warning) -> Bool {
+  match warning {
+    :not_thin => not outcome.dipole.is_thin()
+    :gap_sensitive => outcome.is_gap_sensitive()
+  }
 }

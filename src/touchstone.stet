@@ -9,18 +9,22 @@ pub fn text(length: Positive, radius: Positive, line: Positive, rows: [Row]) -> 
     + rows.filter_map(row => data_line(row, line)).join("")
 }
 
-// The file is read without the summary, so an unconverged result takes its label along.
+// The file is read without the summary, so each result takes its labels along.
 fn data_line(row: Row, line: Positive) -> Text? {
   claim (result is none) == (row.answer is :unconverged(none))
   claim if row.answer is :unconverged(_) and result is some(written) {
     written.ends_with(" ! unconverged\n")
   }
 
-  match row.answer {
-    :converged(load) => "{numbers(row, load, line)}\n"
-    :unconverged(some(load)) => "{numbers(row, load, line)} ! unconverged\n"
-    :unconverged(none) => none
+  claim if row.load() is some(load) and result is some(written) {
+    every warning in load.warnings { written.contains(" ! {warning.label}") }
   }
+
+  load = try row.load()
+  var written = numbers(row, load, line)
+  for warning in load.warnings { written.add(" ! {warning.label}") }
+  if row.answer is :unconverged(_) { written.add(" ! unconverged") }
+  written + "\n"
 }
 
 fn numbers(row: Row, load: Load, line: Positive) -> Text {

@@ -53,7 +53,8 @@ test "S is finite and on the chart, however bad the match is" {
 }
 
 fn load_of(re: F64, im: F64) -> Load {
-  Load { impedance: Complex { re, im }, swr: swr.of(Complex { re, im }, 50), rounds: Rounds {} }
+  impedance = Complex { re, im }
+  Load { impedance, swr: swr.of(impedance, 50), rounds: Rounds {}, warnings: [] }
 }
 
 fn row_at(megahertz: Str, answer: Answer) -> Row {
