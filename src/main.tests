@@ -1127,6 +1127,14 @@ test "an unconverged row's warnings are counted too, but not those of a row of d
   check_summary("-l 1 -r 0.001 0.01 273 6100 2000000", "-z 50 -o lf.s1p", 1, expected)
 }
 
+test "a line that can't give back its row's R says so" with scenarios {
+  with_tool(() => {
+    expect run_command("-l 1 -r 0.001 -z 50 -o lf.s1p 0.01 273 6100 2000000").exit_code == 1
+    expect read_labels("lf.s1p")
+      == [" ! R imprecise", " ! gap-sensitive ! unconverged", " ! not thin ! unconverged"]
+  })
+}
+
 // A wire that's one meter long. These reach thick and thin ones, at frequencies that give each sort
 // of answer, with at most 128 segments.
 type FewRadii = Int where 2 <= it <= 400
