@@ -18,6 +18,7 @@ fn data_line(row: Row, line: Positive) -> Text? {
 
   claim if row.load() is some(load) and result is some(written) {
     every warning in load.warnings { written.contains(" ! {warning.label}") }
+      and if load.swr > 1e9 { written.contains(" ! R imprecise") }
   }
 
   load = try row.load()

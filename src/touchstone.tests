@@ -93,3 +93,32 @@ test "both parts of S read back exactly" (r: Exponent, x: Exponent, digits: Thou
   lines = text(1, 0.001, 50, [row_at("14.1", :converged(load))]).lines()
   expect lines[2].split(' ').map(word => word.to_float()) == [some(14.1), some(s.re), some(s.im)]
 }
+
+type ManyDecades = Int where 1 <= it <= 30
+
+// This reads the line as a tool would, and knows nothing of where the label starts.
+test "a line gives back its row's R, or says that it doesn't" (
+  decades: ManyDecades,
+  place: Thousandths,
+) {
+  target = each(1.0, 3.0) * 10.0.powi(decades)
+  impedance = load_with_swr(target, target.pow(F64(place) / 1000), 50)
+  written = line_for(:converged(load_of(impedance.re, impedance.im)))
+  [_, some(re), some(im), ..] = written.words().map(word => word.to_float()) else {
+    panic("it has an S: {written}")
+  }
+
+  found = impedance_from(Complex { re, im }, 50)
+  expect (found.re - impedance.re).abs() <= 5e-7 * impedance.re
+    or written.ends_with(" ! R imprecise")
+}
+
+fn line_for(answer: Answer) -> Text { text(1, 0.001, 50, [row_at("7", answer)]).lines()[2] }
+
+test "a line's labels are in order, and R is only imprecise over an SWR of 1e9" {
+  load = Load { ..load_of(150, 0), warnings: [:not_thin, :gap_sensitive] }
+  expect line_for(:unconverged(Load { ..load, swr: 1e9 }))
+    == "7 0.5 0 ! not thin ! gap-sensitive ! unconverged"
+  expect line_for(:unconverged(Load { ..load, swr: each(1_000_000_000.001, F64.infinity()) }))
+    == "7 0.5 0 ! not thin ! gap-sensitive ! R imprecise ! unconverged"
+}
