@@ -47,7 +47,7 @@ None.
 - `--max-swr` is 2 by default. It has to be over 1 and at most 1e20, and to come with `--line`. One that's so near 1 that it would be written as 1 is refused.
 - `--touchstone FILE` has to come with `--line`. FILE can't be empty or `-`.
 - FILE starts with a comment that gives the length and radius, and then `# MHZ S RI R` and the line's impedance. Each row of the summary that has an R and X follows, in order, as its frequency and the two parts of S = (Z - line) / (Z + line). If no row has them, the file has just its first two lines.
-- A line ends with each label that's true of its row, in this order: ` ! not thin`, ` ! gap-sensitive` and ` ! unconverged`. An unconverged row keeps its line, whichever limit stopped it.
-- S comes from the unrounded Z, and each part has the fewest digits that read back exactly. A row whose SWR is over 1e9 still gets its line.
+- A line ends with each label that's true of its row, in this order: ` ! not thin`, ` ! gap-sensitive`, ` ! R imprecise` and ` ! unconverged`. An unconverged row keeps its line, whichever limit stopped it.
+- S comes from the unrounded Z, and each part has the fewest digits that read back exactly. A row whose unrounded SWR is over 1e9 still gets its line, and is R imprecise. Only the file says so.
 - FILE is written after the summary is printed, and replaces any file of that name. A run that stops before then, or whose output was lost, leaves it alone.
 - If FILE can't be written, the message names it and the exit code is 3, even if a frequency was unconverged. No folder is made for it. Otherwise the option changes neither the output nor the exit code.

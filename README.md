@@ -117,11 +117,12 @@ analyzer:
 
 Each row of the summary that has an R and X gets a line: its frequency, and the real and imaginary parts
 of S = (Z - line) / (Z + line). Up to an SWR of 1e9, S gives back the unrounded R and X, each within five
-parts in 1e7. Above that, R loses digits, and by about 1e16 it has none left.
+parts in 1e7. Above that, R loses digits, and by about 1e16 it has none left. Such a row keeps its line,
+and is *R imprecise*.
 
 **A line ends with every label that's true of its row,** in this order:
 
-    ! not thin ! gap-sensitive ! unconverged
+    ! not thin ! gap-sensitive ! R imprecise ! unconverged
 
 Those are comments, so your tools will plot the point like any other. To leave out the unconverged ones,
 use `grep -v unconverged`.
@@ -193,7 +194,7 @@ Proved, in the program's floating-point arithmetic, of the values that were read
   antenna.
 - **The Touchstone file** is made from the summary's own rows, with your length, radius and line. Each row
   that has an R and X gives a line, no other row does, and an unconverged row's line ends with its label.
-  A line has the label of each of its row's warnings.
+  A line has the label of each of its row's warnings, and `R imprecise` if its row's SWR is over 1e9.
 - **Saving.** The file is only saved if you ask for it, after the summary has been printed with no output
   lost. Files are only touched by the library's all-or-nothing save. That save has a gap: on a FAT or exFAT
   disk, as many memory sticks are, a power cut can lose both the old file and the new.
@@ -220,8 +221,9 @@ Only tested:
 - That the warnings printed with the answers are just those that the summary counts and the file labels,
   on generated wires, and the order of a line's labels.
 - The Touchstone file's text, which is compared with a plain model on generated sweeps. That S reads back
-  exactly, and gives R and X up to an SWR of 1e9. That a kill, a power loss, or a full or failing disk
-  leaves the old file or the whole new one, on a simulated disk. No Smith chart tool or analyzer was tried.
+  exactly, and gives R and X up to an SWR of 1e9. That no line up to there is called `R imprecise`. That a
+  kill, a power loss, or a full or failing disk leaves the old file or the whole new one, on a simulated
+  disk. No Smith chart tool or analyzer was tried.
 - That extreme inputs don't crash the solver.
 
 Checked on every run: the ranges of the inputs, and that each round's result is finite and has a positive

@@ -3,6 +3,9 @@ import ./complex { Complex }
 import ./dipole { Positive }
 import ./summary { Load, Row }
 
+// Above this SWR, S is so near the edge of the chart that its digits may not hold R.
+const max_precise_swr = 1e9
+
 // Returns the whole file. A float is written with the fewest digits that read back exactly.
 pub fn text(length: Positive, radius: Positive, line: Positive, rows: [Row]) -> Text {
   "! dipole: {length} m long, with a radius of {radius} m\n# MHZ S RI R {line}\n"
@@ -24,6 +27,7 @@ fn data_line(row: Row, line: Positive) -> Text? {
   load = try row.load()
   var written = numbers(row, load, line)
   for warning in load.warnings { written.add(" ! {warning.label}") }
+  if load.swr > max_precise_swr { written.add(" ! R imprecise") }
   if row.answer is :unconverged(_) { written.add(" ! unconverged") }
   written + "\n"
 }

@@ -91,7 +91,9 @@ test "both parts of S read back exactly" (r: Exponent, x: Exponent, digits: Thou
   load = load_of(1.7 * 10.0.powi(r), F64(digits) / 7 * 10.0.powi(x))
   s = reflection(load.impedance, 50)
   lines = text(1, 0.001, 50, [row_at("14.1", :converged(load))]).lines()
-  expect lines[2].split(' ').map(word => word.to_float()) == [some(14.1), some(s.re), some(s.im)]
+  (written, label) = lines[2].cut_text(" ! ")
+  expect written.split(' ').map(word => word.to_float()) == [some(14.1), some(s.re), some(s.im)]
+  expect label == if load.swr > 1e9 { "R imprecise" } else { none }
 }
 
 type ManyDecades = Int where 1 <= it <= 30
