@@ -576,6 +576,20 @@ test "a resonance isn't given twice, even if neither has close rows" with scenar
   check_summary("{stepping_wire} 130 133.71 133.72 140", "-z 50", 0, expected)
 }
 
+test "near takes a seventh digit to stay between its two frequencies" with scenarios {
+  expected = """
+    summary for a line of 50 ohm
+             MHz      R (ohm)      X (ohm)          SWR       answer
+        1295.515      71.9192 -9.74956e-05        1.438    converged
+        1295.516      71.9193  0.000613033        1.438    converged
+    lowest SWR: 1.438 at 1295.515 MHz
+    resonance: between 1295.515 and 1295.516 MHz, near 1295.515
+    SWR at most 2: from 1295.515 to 1295.516 MHz
+
+    """
+  check_summary("-l 0.11 -r 0.0002 1295.515:1295.516:0.001", "-z 50", 0, expected)
+}
+
 test "a bad command line is refused before anything is solved" with scenarios {
   (arguments, message) = each(
     ("-l 0 -r 0.001 14", "--length: has to be positive"),
