@@ -17,6 +17,7 @@ None.
 11. A failed write never leaves me half a file, or spoils the old one.
 12. Between close rows, no finding goes against the way X moves at their highest shared segment count.
 13. A warning on an answer that has an R and X always reaches my summary and my saved file.
+14. A printed `near` is never outside its two frequencies.
 
 ## Other rules
 - A tolerance is a percentage or ohms, and three rounds have to agree.
@@ -43,6 +44,7 @@ None.
 - X changes sign wherever two adjacent rows both converged and just one has a negative X. Zero isn't negative. Between close rows, that only counts if X also moves that way at the highest segment count that both solved. An X that's the same there doesn't move.
 - A sign change that counts, between close rows or not, is left out if the last finding given is of the same kind, that finding's upper row is close to this one's lower row, and no unconverged row lies between them.
 - Each other one that counts is a resonance, or an antiresonance if X falls. It's only given a frequency if the rows are close. "resonance: none found" means that there's neither kind.
+- `near` is rounded to six significant digits, or the fewest more that put it between its two frequencies as printed, ends included.
 - A matched band is a run of adjacent rows that can't be extended, all converged with an SWR at most the limit, and each close to the next.
 - `--max-swr` is 2 by default. It has to be over 1 and at most 1e20, and to come with `--line`. One that's so near 1 that it would be written as 1 is refused.
 - `--touchstone FILE` has to come with `--line`. FILE can't be empty or `-`.

@@ -81,7 +81,8 @@ above the lower.
 - **The lowest SWR** is that of the converged rows. A tie goes to the lower frequency.
 - **A resonance** is where X changes sign between adjacent rows that both converged. It's an
   antiresonance if X falls. If the rows are close, `near` says where a straight line between them is zero.
-  Rows can converge at different segment counts, which puts a small step in X. So for both kinds:
+  It has six significant digits, or the fewest more that keep it between their two frequencies. Rows can
+  converge at different segment counts, which puts a small step in X. So for both kinds:
   - A sign change between close rows only counts if X also moves that way at the highest segment count
     that both rows solved.
   - One that counts is still left out if the last finding given is of the same kind, that finding's upper
@@ -218,6 +219,7 @@ Only tested:
   rounds and answer are the same in a range as alone, and with a summary as without.
 - The value of each SWR, up to 1e220, and of each `near`. The summary's text, and its count of unconverged
   rows, which are compared with a plain model on generated sweeps.
+- That a printed `near` is between its two frequencies, and has no more digits than that takes.
 - That the warnings printed with the answers are just those that the summary counts and the file labels,
   on generated wires, and the order of a line's labels.
 - The Touchstone file's text, which is compared with a plain model on generated sweeps. That S reads back

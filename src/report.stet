@@ -3,6 +3,7 @@ import printf
 import ./complex { Complex }
 import ./dipole { Dipole, Positive }
 import ./findings { Band, Resonance }
+import ./fraction { Fraction }
 import ./refinement { Criteria, Outcome, Rounds, Verdict }
 import ./summary { Load, Row, Warning }
 import ./tolerance { Tolerance, floor_for, is_reactance_under_floor, rounds_to_agree }
@@ -160,7 +161,7 @@ fn lowest_line(rows: [Row]) -> Text {
 fn resonance_line(rows: [Row], resonance: Resonance) -> Text {
   kind = if resonance.is_rising { "resonance" } else { "antiresonance" }
   (from, to) = (megahertz(rows[resonance.lower]), megahertz(rows[resonance.lower + 1]))
-  near = if resonance.near is some(zero) { ", near {precise(zero)}" } else { "" }
+  near = if resonance.near is some(zero) { ", near {rounded_between(zero, from, to)}" } else { "" }
   "{kind}: between {from} and {to} MHz{near}\n"
 }
 
@@ -179,11 +180,27 @@ fn ohms(impedance: Complex) -> Text {
   "{precise(impedance.re)} {sign} j{precise(impedance.im.abs())} ohm"
 }
 
-// Six significant digits, with any trailing zeros.
-fn precise(number: F64) -> Text {
-  text = printf.format("%#.6g", [:float(number)]) catch _ { panic("the format is valid") }
+// That many significant digits, with any trailing zeros.
+fn precise(number: F64, digits: Int = 6) -> Text {
+  text = printf.format("%#.{digits}g", [:float(number)]) catch _ { panic("the format is valid") }
   text.trim_suffix(".")
 }
+
+// Writes a frequency with six significant digits, or the fewest more that keep it from the decimal
+// `from` to the decimal `to`.
+fn rounded_between(frequency: F64, from: Str, to: Str) -> Text {
+  for digits in 6..=17 {
+    text = precise(frequency, digits)
+    if exactly(from).is_at_most(exactly(text)) and exactly(text).is_at_most(exactly(to)) {
+      return text
+    }
+  }
+
+  // Seventeen digits tell any two floats apart, so it's one of the ends. It's written as that is.
+  "{frequency}"
+}
+
+fn exactly(frequency: Str) -> Fraction { fraction.read(frequency) else panic("it's a frequency") }
 
 fn rough(number: F64) -> Text { printf.format_double(number, 'g', 4) }
 

@@ -86,15 +86,16 @@ test "near is between its frequencies, and no fewer digits from six up would be"
   percent: Percent,
 ) {
   whole = mantissa / 10.pow(17 - digits)
-  [lower, upper] = [whole, whole + 1].map(number => "{number}e{magnitude + 1 - digits}") else return
+  exponent = magnitude + 1 - digits
+  (lower, upper) = ("{whole}e{exponent}", "{whole + 1}e{exponent}")
   (from, to) = (decimal(lower), decimal(upper))
   if from == to { return }  // They'd share a row.
 
   share = F64(percent) / 100
   near = checked_near(lower, upper, share)
   zero = from + (to - from) * share
-  count =
-    near.cut('e').0.replace(".", "").bytes.size - near.bytes.filter(c => c != '.').skip(0, "0")
+  figures = near.cut('e').0.replace(".", "")
+  count = figures.size - figures.skip(0, "0")
   expect count >= 6 and decimal(near) == decimal(printf.format_double(zero, 'g', count))
   for fewer in 6..count {
     expect not is_in_order(["{from}", printf.format_double(zero, 'g', fewer), "{to}"])
@@ -117,4 +118,9 @@ test "near is between frequencies that are next to each other as floats" {
     _ = checked_near("{below}", "{power}", share)
     _ = checked_near("{power}", "{above}", share)
   }
+}
+
+test "near can be at the lowest frequency that's allowed, and at the highest" {
+  expect checked_near("1e-20", "1.0000001e-20", 0) == "1.00000e-20"
+  expect checked_near("9.9999999e19", "1e20", 1) == "1.00000e+20"
 }
