@@ -699,7 +699,8 @@ fn check_against_model(request: Request) {
 
   lines = result.stdout.lines().filter(line => not line.starts_with("warning: the radius "))
   is_gap_sensitive = rounds.last() is some(round) and round.1.re > 1000
-  expect lines[rounds.size + 4..].join("\n") == if is_gap_sensitive { gap_warning } else { "" }
+  expect lines.size == rounds.size + if is_gap_sensitive { 5 } else { 4 }
+  expect (lines.last() == gap_warning) == is_gap_sensitive
   for index, (count, impedance) in rounds {
     cells = lines[index + 2].words().list()
     expect cells.size == if index == 0 { 4 } else { 6 }
