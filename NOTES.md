@@ -1,7 +1,7 @@
 # Notes
 
 ## Open questions
-None.
+- Should the solver's own rounding count as X moving? It does, since the ticket keeps every finding that its two rules don't remove. So `-l 1.071 -r 0.00125 -z 50 133.67515194839:133.67515194842:3e-14` still reports antiresonances that the antenna doesn't have. So do steps of 1e-12 MHz, but not of 1e-11.
 
 ## What must always hold
 1. The impedance is that of the antenna I described: it agrees with theory, and the power that goes in is the power that's radiated.

@@ -54,7 +54,7 @@ can't set it. A high impedance depends on that gap. So an answer whose R is over
 With a 5 cm center insulator it's about 5700 - j340 ohms, so you'd tune out the wrong sign.
 
 **Impedances without the warning can still move by about a tenth,** and R alone by more. At 8.244 MHz,
-that insulator takes the same wire from 783 - j2089 ohms to 644 - j1918.
+that insulator takes the same wire from about 780 - j2090 ohms to 640 - j1920.
 
 ## Sweeping a band
 A frequency may be a range, `FROM:TO:STEP`, of up to 10,000 frequencies. It stands for FROM, FROM + STEP
@@ -100,9 +100,11 @@ or last row. "None found" doesn't mean that there's none, so use a finer step wh
 
 **A resonance is only placed as well as X is known,** so `near` has more digits than are sure.
 `-l 1 -r 0.001 -z 50 143.1:143.5:0.01` says "near 143.433", and with `-t 0.1% -m 0.01` it says "near
-143.272". A very narrow sweep can miss a resonance altogether, so leave some room on each side.
+143.272". A very narrow sweep can miss a resonance altogether, so leave some room on each side. With
+steps so small that the frequencies need some 15 digits, the solver's own rounding can take X back and
+forth across zero, and each crossing is reported.
 
-A sweep of this wire at 10,000 frequencies takes about 5 s and 7 MB.
+A sweep of the 10.3 m wire at 10,000 frequencies takes about 6 s and 9 MB.
 
 ## Saving a Touchstone file
 With `--line`, `-o FILE` or `--touchstone FILE` saves the sweep for a Smith chart tool or a network
