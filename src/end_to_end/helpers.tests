@@ -1,6 +1,25 @@
 // What the tests in this folder share, to run the command and to read what it wrote.
+import server/scenarios { CommandResult, run_command }
 
 pub const gap_warning = "warning: R is over 1000 ohm, so this answer depends on the feed gap."
+
+// Checks that `options` add a blank line and the expected summary to what `arguments` print, and
+// change nothing else. `saving` is an option that saves a file, which mustn't change the output.
+pub fn check_summary(
+  arguments: Str,
+  options: Str,
+  exit_code: u8,
+  expected: Str,
+  saving: Str? = none,
+) {
+  plain = run_command(arguments)
+  expect plain.exit_code == exit_code
+  summarized = CommandResult { exit_code, stdout: "{plain.stdout}\n{expected}" }
+  expect run_command("{options} {arguments}") == summarized
+  if saving is some(option) {
+    expect run_command("{option} {options} {arguments}") == summarized
+  }
+}
 
 // Returns the ohms that a reason allows X, if it gives them apart from the tolerance.
 pub fn read_allowance(reason: Str, tolerance: Str) -> Str? {
