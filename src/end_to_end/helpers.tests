@@ -1,5 +1,6 @@
 // What the tests in this folder share, to run the command and to read what it wrote.
-import server/scenarios { CommandResult, run_command }
+import server/scenarios { CommandResult, read_file, run_command }
+import ../complex { Complex }
 
 pub const gap_warning = "warning: R is over 1000 ohm, so this answer depends on the feed gap."
 
@@ -31,4 +32,20 @@ pub fn read_allowance(reason: Str, tolerance: Str) -> Str? {
 pub fn shows(word: Str, number: F64, digits: Int) -> Bool {
   word.to_float() is some(shown)
     and (shown - number).abs() <= number.abs() * 5.001 / 10.0.powi(digits)
+}
+
+// Reads a line as the user's tools do, and returns its frequency and line (1 + S) / (1 - S).
+pub fn read_point(text: Str, line: F64) -> (Text, Complex) {
+  [megahertz, real, imaginary] = text.cut('!').0.trim_end().split(' ').list() else {
+    panic("it has three numbers: {text}")
+  }
+
+  (some(re), some(im)) = (real.to_float(), imaginary.to_float()) else panic("it has an S: {text}")
+  (megahertz, Complex { re: 1 + re, im } / Complex { re: 1 - re, im: -im } * line)
+}
+
+// Returns what follows the three numbers on each of a file's lines.
+pub fn read_labels(file: Str) -> List<Text> {
+  saved = read_file(file) else panic("it was saved")
+  saved.lines()[2..].map(line => "{line[line.find_bytes(" !") else line.size..]}")
 }
