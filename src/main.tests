@@ -34,6 +34,7 @@ test "a bad command line is refused before anything is solved" with scenarios {
     ("-l 10 14", "--radius is needed"),
     ("-l 10 -r 0.001", "too few arguments for MHZ"),
     ("-l 10 -r 0.001 14 -7", "MHZ: has to be positive"),
+    ("-l 10.3 -r 0.001 14.1 2e20", "MHZ: has to be positive, from 1e-20 to 1e20"),
     ("-l 10 -r 0.001 14 x", "dipole: MHZ has to be a number, such as 0.5 or 1e-8 (see --help)\n"),
     ("-l 10.3 -r 0.001 14.1 10:20:0.001", "the range \"10:20:0.001\" gives more than 10,000"),
     ("-l 10 -r 0.001 14 15:14:1", "the range \"15:14:1\" has a FROM that's above its TO"),

@@ -51,6 +51,56 @@ test "the user's tolerance and limit decide where refining stops" with scenarios
   })
 }
 
+test "at the default limit, a wire under 256 radii long has too few rounds to converge"
+    with scenarios {
+  stdout = """
+    435 MHz: 0.4716 wavelengths long, with a 0.0065 m feed gap
+        segments   radii each      R (ohm)      X (ohm)  change in R  change in X
+              32        6.771      72.2545     0.394767
+              64        3.385      72.7343      1.61162       0.4799        1.217
+    unconverged: Z = 72.7343 + j1.61162 ohm
+      The next round needs 128 segments, which would be shorter than the limit of 2 radii.
+
+    """
+  with_tool(() => {
+    expect run_command("-l 0.325 -r 0.0015 -t 50% 435") == CommandResult { exit_code: 1, stdout }
+  })
+}
+
+test "a lower limit lets a wire under 256 radii long converge" with scenarios {
+  stdout = """
+    435 MHz: 0.4716 wavelengths long, with a 0.0065 m feed gap
+        segments   radii each      R (ohm)      X (ohm)  change in R  change in X
+              32        6.771      72.2545     0.394767
+              64        3.385      72.7343      1.61162       0.4799        1.217
+             128        1.693      73.0541      2.69107       0.3198        1.079
+             256       0.8464      73.2494      3.31471       0.1953       0.6236
+             512       0.4232      73.3563      3.63648       0.1069       0.3218
+    converged: Z = 73.3563 + j3.63648 ohm
+      R stayed within 2%, and X within 1.467 ohm, over the last 3 rounds.
+
+    """
+  with_tool(() => {
+    expect run_command("-l 0.325 -r 0.0015 -m 0.1 435") == CommandResult { stdout }
+  })
+}
+
+test "a wire of exactly 256 radii can converge at the default limit" with scenarios {
+  stdout = """
+    365 MHz: 0.4675 wavelengths long, with a 0.00768 m feed gap
+        segments   radii each      R (ohm)      X (ohm)  change in R  change in X
+              32            8      69.5467     -7.90414
+              64            4      69.9449     -6.74197       0.3982        1.162
+             128            2      70.2532     -5.73302       0.3083        1.009
+    converged: Z = 70.2532 - j5.73302 ohm
+      R stayed within 5%, and X within 3.513 ohm, over the last 3 rounds.
+
+    """
+  with_tool(() => {
+    expect run_command("-l 0.384 -r 0.0015 -t 5% 365") == CommandResult { stdout }
+  })
+}
+
 test "a wire that can't be solved says why, and claims no answer" with scenarios {
   (arguments, ending) = each(
     (
@@ -70,6 +120,19 @@ test "a wire that can't be solved says why, and claims no answer" with scenarios
     result = run_command(arguments)
     expect result.exit_code == 1
     expect result.stdout.ends_with(ending)
+  })
+}
+
+test "a wire that needs too many segments still gets its heading" with scenarios {
+  stdout = """
+    300 MHz: 1.001e+15 wavelengths long, with a 0.01999 m feed gap
+        segments   radii each      R (ohm)      X (ohm)  change in R  change in X
+    unconverged: no result
+      The first round needs at least 33554432 segments, which is too many to solve.
+
+    """
+  with_tool(() => {
+    expect run_command("-l 1e15 -r 1e-15 300") == CommandResult { exit_code: 1, stdout }
   })
 }
 

@@ -129,6 +129,42 @@ test "a file that can't be written is named, after all the output" with scenario
   })
 }
 
+test "a file that can't be written gets no folder, and its exit code outranks unconverged"
+    with scenarios {
+  stdout = """
+    144 MHz: 0.4803 wavelengths long, with a 0.02 m feed gap
+        segments   radii each      R (ohm)      X (ohm)  change in R  change in X
+              16         62.5      72.1869      1.75193
+    unconverged: Z = 72.1869 + j1.75193 ohm
+      The next round needs 32 segments, which would be shorter than the limit of 50 radii.
+
+    273 MHz: 0.9106 wavelengths long, with a 0.02 m feed gap
+        segments   radii each      R (ohm)      X (ohm)  change in R  change in X
+              16         62.5      2045.99     -202.551
+    unconverged: Z = 2045.99 - j202.551 ohm
+      The next round needs 32 segments, which would be shorter than the limit of 50 radii.
+    warning: R is over 1000 ohm, so this answer depends on the feed gap.
+
+    summary for a line of 50 ohm
+             MHz      R (ohm)      X (ohm)          SWR       answer
+             144      72.1869      1.75193        1.445  unconverged
+             273      2045.99     -202.551        41.32  unconverged
+    lowest SWR: none found
+    resonance: none found
+    SWR at most 2: none found
+    left out: 2 unconverged
+    warning: 1 gap-sensitive
+
+    """
+  stderr = "dipole: couldn't write \"nowhere/2m.s1p\": no such file or folder\n"
+  with_tool(() => {
+    before = main_host().edit_disk(disk => (disk.files, disk.folders))
+    expect run_command("-l 1 -r 0.001 -m 50 -z 50 -o nowhere/2m.s1p 144 273")
+      == CommandResult { exit_code: 3, stdout, stderr }
+    expect main_host().edit_disk(disk => (disk.files, disk.folders)) == before
+  })
+}
+
 test "a bad command line leaves the file alone" with scenarios {
   with_tool(() => {
     write_file("20m.s1p", earlier_sweep)

@@ -26,6 +26,22 @@ test "the stated allowance is never less than X moved" with scenarios {
   })
 }
 
+test "an allowance that's rounded up changes neither the rounds nor the verdict" with scenarios {
+  stdout = """
+    146 MHz: 0.487 wavelengths long, with a 0.02 m feed gap
+        segments   radii each      R (ohm)      X (ohm)  change in R  change in X
+              32        31.25      75.8619      17.1471
+              64        15.62      76.0706      17.9116       0.2087       0.7645
+             128        7.812      76.1901      18.5344       0.1195       0.6228
+    converged: Z = 76.1901 + j18.5344 ohm
+      R stayed within 1.8209%, and X within 1.388 ohm, over the last 3 rounds.
+
+    """
+  with_tool(() => {
+    expect run_command("-l 1 -r 0.001 -t 1.8209% 146") == CommandResult { stdout }
+  })
+}
+
 test "a large resistance doesn't excuse a reactance that's still moving" with scenarios {
   // At 128 segments, R has moved by 1.4% of its 2162 ohms, and X by 4.8% of its 801.
   with_tool(() => {

@@ -111,6 +111,30 @@ test "an unconverged row's warnings are counted too, but not those of a row of d
   })
 }
 
+test "a result that no antenna could have keeps its heading's warning, which isn't counted"
+    with scenarios {
+  stdout = """
+    300 MHz: 0.5003 wavelengths long, with a 0.01 m feed gap
+    warning: the radius is over 2% of the length or the wavelength, so this isn't a thin wire.
+        segments   radii each      R (ohm)      X (ohm)  change in R  change in X
+              32      0.03125     -1.83570     -8.31295
+    unconverged: Z = -1.83570 - j8.31295 ohm
+      No antenna has that impedance, so the thin-wire model has failed for this wire.
+
+    summary for a line of 50 ohm
+             MHz      R (ohm)      X (ohm)          SWR       answer
+             300            -            -            -  unconverged
+    lowest SWR: none found
+    resonance: none found
+    SWR at most 2: none found
+    left out: 1 unconverged
+
+    """
+  with_tool(() => {
+    expect run_command("-l 0.5 -r 0.5 -m 0.001 -z 50 300") == CommandResult { exit_code: 1, stdout }
+  })
+}
+
 // A wire that's one meter long. These reach thick and thin ones, at frequencies that give each sort
 // of answer, with at most 128 segments.
 type FewRadii = Int where 2 <= it <= 400
