@@ -2,7 +2,8 @@
 import ./complex { Complex }
 import ./frequency { are_close }
 import ./refinement { Rounds }
-import ./summary { Row, Warning }
+import ./summary { Row }
+import ./warnings { Warning }
 
 // X changes sign between the row at `lower` and the next. `near` is in megahertz.
 pub data Resonance { lower: Int, is_rising: Bool, near: F64? }

@@ -24,9 +24,6 @@ pub fn Outcome.impedance(self) -> Complex? {
   if @verdict is :unphysical { none } else { @rounds.impedances.last() }
 }
 
-// The gap's own capacitance is across the feed, where it can outweigh so small an admittance.
-pub fn Outcome.is_gap_sensitive(self) -> Bool { @impedance() is some(last) and last.re > 1000 }
-
 // Calls `on_round` with the rounds so far, as soon as each is solved.
 pub fn refine<E>(dipole: Dipole, criteria: Criteria, on_round: fn(Rounds) fails E) -> Outcome {
   // No solve has segments that are too short.

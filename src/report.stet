@@ -5,18 +5,14 @@ import ./dipole { Dipole, Positive }
 import ./findings { Band, Resonance }
 import ./fraction { Fraction }
 import ./refinement { Criteria, Outcome, Rounds, Verdict }
-import ./summary { Load, Row, Warning }
+import ./summary { Load, Row }
 import ./tolerance { Tolerance, floor_for, is_reactance_under_floor, rounds_to_agree }
-
-const thick_wire_warning =
-  "warning: the radius is over 2% of the length or the wavelength, so this isn't a thin wire.\n"
-
-const feed_gap_warning = "warning: R is over 1000 ohm, so this answer depends on the feed gap.\n"
+import ./warnings { Warning }
 
 pub fn heading(dipole: Dipole) -> Text {
   wavelengths = rough(dipole.length / dipole.wavelength())
   "{dipole.megahertz} MHz: {wavelengths} wavelengths long, with a {rough(dipole.feed_gap())} m feed gap\n"
-    + (if dipole.is_thin() { "" } else { thick_wire_warning })
+    + warning_lines(warnings.about_wire(dipole))
     + columns(["segments", "radii each", "R (ohm)", "X (ohm)", "change in R", "change in X"])
 }
 
@@ -66,7 +62,11 @@ pub fn conclusion(criteria: Criteria, outcome: Outcome) -> Text {
   }
 
   "{label(outcome.verdict)}: {answer}\n  {reason(criteria, outcome)}\n"
-    + (if outcome.is_gap_sensitive() { feed_gap_warning } else { "" })
+    + warning_lines(warnings.about_result(outcome))
+}
+
+fn warning_lines(due: [Warning]) -> Text {
+  due.map(warning => "warning: {warning.message}\n").join("")
 }
 
 fn label(verdict: Verdict) -> Str {
@@ -145,10 +145,10 @@ pub fn summary_findings(rows: [Row], max_swr: F64) -> Text {
     + (if resonances.is_empty() { "resonance: none found\n" } else { resonances.join("") })
     + (if bands.is_empty() { "SWR at most {max_swr}: none found\n" } else { bands.join("") })
     + (if left_out == 0 { "" } else { "left out: {left_out} unconverged\n" })
-    + Warning.all.map(warning => warning_line(rows, warning)).join("")
+    + Warning.all.map(warning => warned_count_line(rows, warning)).join("")
 }
 
-fn warning_line(rows: [Row], warning: Warning) -> Text {
+fn warned_count_line(rows: [Row], warning: Warning) -> Text {
   count = findings.warned_count(rows, warning)
   if count == 0 { "" } else { "warning: {count} {warning.label}\n" }
 }

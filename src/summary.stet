@@ -4,12 +4,7 @@ import ./dipole { Positive }
 import ./frequency { Frequency }
 import ./refinement { Outcome, Rounds }
 import ./swr
-
-// What an answer can be warned of, in the order that the summary and the file give them.
-pub table Warning | label: Str {
-  not_thin        | "not thin"
-  gap_sensitive   | "gap-sensitive"
-}
+import ./warnings { Warning }
 
 // A result that an antenna could have, the SWR that it gives on the user's line, the rounds that
 // led to it, and its answer's warnings.
@@ -76,14 +71,12 @@ fn answer_for(outcome: Outcome, line: Positive) -> Answer {
   claim stands_for(result, outcome)
 
   impedance = outcome.impedance() else return :unconverged(none)
-  warnings = Warning.all.filter(warning => is_warned_of(outcome, warning))
-  load = Load { impedance, swr: swr.of(impedance, line), rounds: outcome.rounds, warnings }
-  if outcome.verdict is :converged { :converged(load) } else { :unconverged(load) }
-}
-
-fn is_warned_of(outcome: Outcome, warning: Warning) -> Bool {
-  match warning {
-    :not_thin => not outcome.dipole.is_thin()
-    :gap_sensitive => outcome.is_gap_sensitive()
+  load = Load {
+    impedance,
+    swr: swr.of(impedance, line),
+    rounds: outcome.rounds,
+    warnings: warnings.of(outcome),
   }
+
+  if outcome.verdict is :converged { :converged(load) } else { :unconverged(load) }
 }
