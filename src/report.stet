@@ -1,17 +1,17 @@
 // The text that the command prints. Each function returns whole lines.
-import printf
 import ./complex { Complex }
 import ./dipole { Dipole, Positive }
 import ./findings { Band, Resonance }
-import ./fraction { Fraction }
 import ./refinement { Criteria, Outcome, Rounds, Verdict }
+import ./rounding { four_digits, four_digits_covering, rounded_between, six_digits }
 import ./summary { Load, Row }
 import ./tolerance { Tolerance, floor_for, is_reactance_under_floor, rounds_to_agree }
 import ./warnings { Warning }
 
 pub fn heading(dipole: Dipole) -> Text {
-  wavelengths = rough(dipole.length / dipole.wavelength())
-  "{dipole.megahertz} MHz: {wavelengths} wavelengths long, with a {rough(dipole.feed_gap())} m feed gap\n"
+  wavelengths = four_digits(dipole.length / dipole.wavelength())
+  gap = four_digits(dipole.feed_gap())
+  "{dipole.megahertz} MHz: {wavelengths} wavelengths long, with a {gap} m feed gap\n"
     + warning_lines(warnings.about_wire(dipole))
     + columns(["segments", "radii each", "R (ohm)", "X (ohm)", "change in R", "change in X"])
 }
@@ -24,13 +24,13 @@ pub fn latest_round(dipole: Dipole, rounds: Rounds) -> Text {
 fn row(dipole: Dipole, segments: Int, impedance: Complex, previous: Complex?) -> Text {
   var cells: List<Text> = [
     "{segments}",
-    rough(dipole.segment_length(segments) / dipole.radius),
-    precise(impedance.re),
-    precise(impedance.im),
+    four_digits(dipole.segment_length(segments) / dipole.radius),
+    six_digits(impedance.re),
+    six_digits(impedance.im),
   ]
   if previous is some(earlier) {
     change = impedance - earlier
-    cells += [rough(change.re), rough(change.im)]
+    cells += [four_digits(change.re), four_digits(change.im)]
   }
 
   columns(cells)
@@ -112,7 +112,7 @@ fn agreement(tolerance: Tolerance, impedances: [Complex]) -> Text {
   span = "over the last {rounds_to_agree} rounds"
   if tolerance is :percent(_) and is_reactance_under_floor(latest) {
     changes = impedances.last_items(rounds_to_agree).map(earlier => (latest.im - earlier.im).abs())
-    allowance = rough_bound(tolerance.allowance(latest).im, changes)
+    allowance = four_digits_covering(tolerance.allowance(latest).im, changes)
     "R stayed within {tolerance}, and X within {allowance} ohm, {span}."
   } else {
     "R and X both stayed within {tolerance} {span}."
@@ -134,7 +134,7 @@ fn summary_row(entry: Row) -> Text {
 
 fn load_cells(load: Load?) -> List<Text> {
   some(Load { impedance, swr, .. }) = load else return ["-", "-", "-"]
-  [precise(impedance.re), precise(impedance.im), rough(swr)]
+  [six_digits(impedance.re), six_digits(impedance.im), four_digits(swr)]
 }
 
 pub fn summary_findings(rows: [Row], max_swr: F64) -> Text {
@@ -155,7 +155,7 @@ fn warned_count_line(rows: [Row], warning: Warning) -> Text {
 
 fn lowest_line(rows: [Row]) -> Text {
   lowest = findings.lowest_swr(rows) else return "lowest SWR: none found\n"
-  "lowest SWR: {rough(lowest.swr)} at {megahertz(rows[lowest.at])} MHz\n"
+  "lowest SWR: {four_digits(lowest.swr)} at {megahertz(rows[lowest.at])} MHz\n"
 }
 
 fn resonance_line(rows: [Row], resonance: Resonance) -> Text {
@@ -177,40 +177,7 @@ fn columns(cells: [Text]) -> Text { cells.map(cell => cell.pad_start(12)).join("
 
 fn ohms(impedance: Complex) -> Text {
   sign = if impedance.im < 0 { "-" } else { "+" }
-  "{precise(impedance.re)} {sign} j{precise(impedance.im.abs())} ohm"
-}
-
-// That many significant digits, with any trailing zeros.
-fn precise(number: F64, digits: Int = 6) -> Text {
-  text = printf.format("%#.{digits}g", [:float(number)]) catch _ { panic("the format is valid") }
-  text.trim_suffix(".")
-}
-
-// Writes a frequency with six significant digits, or the fewest more that keep it from the decimal
-// `from` to the decimal `to`.
-fn rounded_between(frequency: F64, from: Str, to: Str) -> Text {
-  for digits in 6..=17 {
-    text = precise(frequency, digits)
-    if exactly(from).is_at_most(exactly(text)) and exactly(text).is_at_most(exactly(to)) {
-      return text
-    }
-  }
-
-  // Seventeen digits tell any two floats apart, so it's one of the ends. It's written as that is.
-  "{frequency}"
-}
-
-fn exactly(frequency: Str) -> Fraction { fraction.read(frequency) else panic("it's a frequency") }
-
-fn rough(number: F64) -> Text { printf.format_double(number, 'g', 4) }
-
-// Writes `bound` as `rough` does, but rounds it up if rounding down would leave a change outside
-// it.
-fn rough_bound(bound: F64, changes: [F64]) -> Text {
-  nearest = rough(bound).to_float() else panic("it's a number")
-  if changes.all(change => change <= nearest) { return rough(bound) }
-  last_digit = 10.0.pow(bound.log10().floor() - 3)
-  rough(nearest + last_digit)
+  "{six_digits(impedance.re)} {sign} j{six_digits(impedance.im.abs())} ohm"
 }
 
 expect ohms(Complex { re: 73, im: 42.5 }) == "73.0000 + j42.5000 ohm"

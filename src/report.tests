@@ -1,34 +1,7 @@
+import printf
+import ./fixtures { decimal }
 import ./fraction
 import ./frequency
-
-type FourDigits = Int where 1000 <= it <= 9999
-type Exponent = Int where -40 <= it <= 40
-
-fn decimal(text: Str) -> F64 { text.to_float() else panic("it's a number: {text}") }
-
-fn check_rounding(digits: FourDigits, exponent: Exponent) {
-  (below, above) = (decimal("{digits}e{exponent}"), decimal("{digits + 1}e{exponent}"))
-  for fraction in ["00000000001", "2", "4999"] {
-    bound = decimal("{digits}.{fraction}e{exponent}")
-    expect rough_bound(bound, [below, 0]) == rough(below)
-    expect rough_bound(bound, [bound, 0]) == rough(above)
-    expect rough_bound(bound, [0, bound]) == rough(above)
-  }
-
-  bound = decimal("{digits}.5001e{exponent}")
-  expect rough_bound(bound, [0]) == rough(above) and rough_bound(bound, [bound]) == rough(above)
-}
-
-test "a bound is rounded to the nearest, unless a change would then be outside it" (
-  digits: FourDigits,
-  exponent: Exponent,
-) {
-  check_rounding(digits, exponent)
-}
-
-test "a bound that's next to a power of ten is rounded in its fourth digit" {
-  check_rounding(each(1000, 9999), each(-40..=40))
-}
 
 test "only an R that's over 1,000 ohms, and that an antenna could have, is warned of" {
   (re, im, verdict, is_warned) = each(
