@@ -5,13 +5,14 @@
 import cli
 import io
 import system
+import ./answer_text
 import ./coupling { Segment }
 import ./dipole { Dipole, Positive }
 import ./frequency { Frequency, Refusal }
 import ./moments
 import ./refinement { Criteria, Outcome }
-import ./report
 import ./summary { Row }
+import ./summary_text
 import ./toeplitz
 import ./tolerance { Tolerance }
 import ./touchstone
@@ -152,7 +153,7 @@ spec fn are_refined(outcomes: [Outcome]) -> Bool {
 // Says that `text` is the row for the count and the impedance of the solve that just ended.
 spec fn shows_latest_solve(dipole: Dipole, text: [u8]) -> Bool {
   last moments.feed_impedance(_, count) returned solved
-    and last report.row(dipole, count, solved, _) returned line
+    and last answer_text.row(dipole, count, solved, _) returned line
     and text == line.bytes
 }
 
@@ -166,11 +167,12 @@ fn answer(dipole: Dipole, criteria: Criteria) -> Outcome {
   claim before io.write_stdout(text) {
     written = io.write_stdout.calls.size
     if written == 0 {
-      text == report.heading(dipole).bytes
+      text == answer_text.heading(dipole).bytes
     } else if written == moments.feed_impedance.calls.size {
       shows_latest_solve(dipole, text)
     } else {
-      last refinement.refine returned outcome and text == report.conclusion(criteria, outcome).bytes
+      last refinement.refine returned outcome
+        and text == answer_text.conclusion(criteria, outcome).bytes
     }
   }
 
@@ -191,12 +193,12 @@ fn answer(dipole: Dipole, criteria: Criteria) -> Outcome {
       and identical(result, outcome)
   }
 
-  io.write_stdout(report.heading(dipole))
+  io.write_stdout(answer_text.heading(dipole))
   outcome = refinement.refine(dipole, criteria, rounds => {
-    io.write_stdout(report.latest_round(dipole, rounds))
+    io.write_stdout(answer_text.latest_round(dipole, rounds))
   })
 
-  io.write_stdout(report.conclusion(criteria, outcome))
+  io.write_stdout(answer_text.conclusion(criteria, outcome))
   outcome
 }
 
@@ -218,17 +220,17 @@ fn summarize(
   }
 
   // The table and the findings are of those rows, and they're all that it prints.
-  claim before report.summary_table(shown, ohms) {
+  claim before summary_text.table_lines(shown, ohms) {
     last summary.rows returned rows and identical(shown, rows[..]) and ohms == line
   }
 
-  claim before report.summary_findings(searched, limit) {
+  claim before summary_text.finding_lines(searched, limit) {
     last summary.rows returned rows and identical(searched, rows[..]) and identical(limit, max_swr)
   }
 
   claim before io.write_stdout(text) {
-    last report.summary_table returned top
-      and last report.summary_findings returned bottom
+    last summary_text.table_lines returned top
+      and last summary_text.finding_lines returned bottom
       and text == top.bytes + bottom.bytes
   }
 
@@ -236,7 +238,7 @@ fn summarize(
   claim if succeeds { io.write_stdout.calls.size == 1 }
 
   rows = summary.rows(frequencies, outcomes, line)
-  io.write_stdout(report.summary_table(rows, line) + report.summary_findings(rows, max_swr))
+  io.write_stdout(summary_text.table_lines(rows, line) + summary_text.finding_lines(rows, max_swr))
   rows
 }
 

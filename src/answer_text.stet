@@ -1,10 +1,9 @@
-// The text that the command prints. Each function returns whole lines.
+// The text of one frequency's heading, rounds and answer. Each public function returns whole lines.
+import ./columns
 import ./complex { Complex }
-import ./dipole { Dipole, Positive }
-import ./findings { Band, Resonance }
+import ./dipole { Dipole }
 import ./refinement { Criteria, Outcome, Rounds, Verdict }
-import ./rounding { four_digits, four_digits_covering, rounded_between, six_digits }
-import ./summary { Load, Row }
+import ./rounding { four_digits, four_digits_covering, six_digits }
 import ./tolerance { Tolerance, floor_for, is_reactance_under_floor, rounds_to_agree }
 import ./warnings { Warning }
 
@@ -13,7 +12,7 @@ pub fn heading(dipole: Dipole) -> Text {
   gap = four_digits(dipole.feed_gap())
   "{dipole.megahertz} MHz: {wavelengths} wavelengths long, with a {gap} m feed gap\n"
     + warning_lines(warnings.about_wire(dipole))
-    + columns(["segments", "radii each", "R (ohm)", "X (ohm)", "change in R", "change in X"])
+    + columns.line(["segments", "radii each", "R (ohm)", "X (ohm)", "change in R", "change in X"])
 }
 
 pub fn latest_round(dipole: Dipole, rounds: Rounds) -> Text {
@@ -33,7 +32,7 @@ fn row(dipole: Dipole, segments: Int, impedance: Complex, previous: Complex?) ->
     cells += [four_digits(change.re), four_digits(change.im)]
   }
 
-  columns(cells)
+  columns.line(cells)
 }
 
 // Gives the last result with its label, then why refining stopped, and then any warning.
@@ -118,62 +117,6 @@ fn agreement(tolerance: Tolerance, impedances: [Complex]) -> Text {
     "R and X both stayed within {tolerance} {span}."
   }
 }
-
-pub fn summary_table(rows: [Row], line: Positive) -> Text {
-  "summary for a line of {line} ohm\n"
-    + columns(["MHz", "R (ohm)", "X (ohm)", "SWR", "answer"])
-    + rows.map(summary_row).join("")
-}
-
-fn summary_row(entry: Row) -> Text {
-  match entry.answer {
-    :converged(load) => columns([megahertz(entry)] + load_cells(load) + ["converged"])
-    :unconverged(load) => columns([megahertz(entry)] + load_cells(load) + ["unconverged"])
-  }
-}
-
-fn load_cells(load: Load?) -> List<Text> {
-  some(Load { impedance, swr, .. }) = load else return ["-", "-", "-"]
-  [six_digits(impedance.re), six_digits(impedance.im), four_digits(swr)]
-}
-
-pub fn summary_findings(rows: [Row], max_swr: F64) -> Text {
-  resonances = findings.resonances(rows).map(resonance => resonance_line(rows, resonance))
-  bands = findings.bands(rows, max_swr).map(band => band_line(rows, band, max_swr))
-  left_out = findings.unconverged_count(rows)
-  lowest_line(rows)
-    + (if resonances.is_empty() { "resonance: none found\n" } else { resonances.join("") })
-    + (if bands.is_empty() { "SWR at most {max_swr}: none found\n" } else { bands.join("") })
-    + (if left_out == 0 { "" } else { "left out: {left_out} unconverged\n" })
-    + Warning.all.map(warning => warned_count_line(rows, warning)).join("")
-}
-
-fn warned_count_line(rows: [Row], warning: Warning) -> Text {
-  count = findings.warned_count(rows, warning)
-  if count == 0 { "" } else { "warning: {count} {warning.label}\n" }
-}
-
-fn lowest_line(rows: [Row]) -> Text {
-  lowest = findings.lowest_swr(rows) else return "lowest SWR: none found\n"
-  "lowest SWR: {four_digits(lowest.swr)} at {megahertz(rows[lowest.at])} MHz\n"
-}
-
-fn resonance_line(rows: [Row], resonance: Resonance) -> Text {
-  kind = if resonance.is_rising { "resonance" } else { "antiresonance" }
-  (from, to) = (megahertz(rows[resonance.lower]), megahertz(rows[resonance.lower + 1]))
-  near = if resonance.near is some(zero) { ", near {rounded_between(zero, from, to)}" } else { "" }
-  "{kind}: between {from} and {to} MHz{near}\n"
-}
-
-fn band_line(rows: [Row], band: Band, max_swr: F64) -> Text {
-  (from, to) = (megahertz(rows[band.first]), megahertz(rows[band.last]))
-  span = if band.first == band.last { "at {from}" } else { "from {from} to {to}" }
-  "SWR at most {max_swr}: {span} MHz\n"
-}
-
-fn megahertz(entry: Row) -> Text { "{entry.frequency.megahertz}" }
-
-fn columns(cells: [Text]) -> Text { cells.map(cell => cell.pad_start(12)).join(" ") + "\n" }
 
 fn ohms(impedance: Complex) -> Text {
   sign = if impedance.im < 0 { "-" } else { "+" }

@@ -2,26 +2,13 @@ import printf
 import ./fixtures { decimal }
 import ./fraction
 import ./frequency
-
-test "only an R that's over 1,000 ohms, and that an antenna could have, is warned of" {
-  (re, im, verdict, is_warned) = each(
-    (1000.0, 1e6, Verdict.converged, false),
-    (1000.0000001, 0.0, Verdict.converged, true),
-    (1000.0000001, 0.0, Verdict.stopped(:too_short, 64), true),
-    (1000.0000001, 0.0, Verdict.stopped(:too_many, 64), true),
-    (2000.0, F64.infinity(), Verdict.unphysical, false),
-    (F64.infinity(), 0.0, Verdict.unphysical, false),
-  )
-  rounds = Rounds { segments: [32], impedances: [Complex { re, im }] }
-  outcome = Outcome { dipole: Dipole { length: 1, radius: 0.001, megahertz: 273 }, rounds, verdict }
-  text = conclusion(Criteria { tolerance: :ohms(1), min_radii: 2 }, outcome)
-  expect text.contains("\nwarning: R is over 1000 ohm") == is_warned
-}
+import ./complex
+import ./refinement
 
 fn row_with_x(megahertz: Str, im: F64) -> Row {
   frequencies = frequency.read_all([megahertz]) catch _ { panic("it's a frequency: {megahertz}") }
-  impedance = Complex { re: 50, im }
-  rounds = Rounds { segments: [32], impedances: [impedance] }
+  impedance = complex.Complex { re: 50, im }
+  rounds = refinement.Rounds { segments: [32], impedances: [impedance] }
   Row {
     frequency: frequencies[0],
     answer: :converged(Load { impedance, swr: 1, rounds, warnings: [] }),
@@ -38,7 +25,7 @@ fn is_in_order(decimals: [Str]) -> Bool {
 fn checked_near(lower: Str, upper: Str, share: F64) -> Text {
   xs = if share == 0 { [0.0, -1.0] } else { [-share, 1 - share] }
   rows = [row_with_x(lower, xs[0]), row_with_x(upper, xs[1])]
-  finding = summary_findings(rows, 2).lines()[1]
+  finding = finding_lines(rows, 2).lines()[1]
   [_, "between", from, "and", to, "MHz,", "near", near] = finding.words().list() else {
     panic("the finding has the wrong form: {finding}")
   }
