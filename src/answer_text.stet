@@ -15,12 +15,17 @@ pub fn heading(dipole: Dipole) -> Text {
     + columns.line(["segments", "radii each", "R (ohm)", "X (ohm)", "change in R", "change in X"])
 }
 
-pub fn latest_round(dipole: Dipole, rounds: Rounds) -> Text {
+pub fn latest_round_line(dipole: Dipole, rounds: Rounds) -> Text {
   latest = rounds.segments.size - 1
-  row(dipole, rounds.segments[latest], rounds.impedances[latest], rounds.impedances.get(latest - 1))
+  round_line(
+    dipole,
+    rounds.segments[latest],
+    rounds.impedances[latest],
+    rounds.impedances.get(latest - 1),
+  )
 }
 
-fn row(dipole: Dipole, segments: Int, impedance: Complex, previous: Complex?) -> Text {
+fn round_line(dipole: Dipole, segments: Int, impedance: Complex, previous: Complex?) -> Text {
   var cells: List<Text> = [
     "{segments}",
     four_digits(dipole.segment_length(segments) / dipole.radius),

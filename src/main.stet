@@ -133,8 +133,8 @@ claim never uses files except [io.save]
 
 // Nothing else is printed but the help, blank lines and the summary, and nothing is solved without
 // being shown.
-claim never uses Stdout except [answer, print_blank_line, summarize, cli.read, cli.report]
-claim never uses moments.feed_impedance except [answer]
+claim never uses Stdout except [refine_and_print, print_blank_line, summarize, cli.read, cli.report]
+claim never uses moments.feed_impedance except [refine_and_print]
 
 spec fn is_asked_for(options: Options, index: Int, dipole: Dipole) -> Bool {
   dipole.length == options.length
@@ -153,12 +153,12 @@ spec fn are_refined(outcomes: [Outcome]) -> Bool {
 // Says that `text` is the row for the count and the impedance of the solve that just ended.
 spec fn shows_latest_solve(dipole: Dipole, text: [u8]) -> Bool {
   last moments.feed_impedance(_, count) returned solved
-    and last answer_text.row(dipole, count, solved, _) returned line
+    and last answer_text.round_line(dipole, count, solved, _) returned line
     and text == line.bytes
 }
 
 // Prints one frequency's rounds and its answer.
-fn answer(dipole: Dipole, criteria: Criteria) -> Outcome {
+fn refine_and_print(dipole: Dipole, criteria: Criteria) -> Outcome {
   claim before refinement.refine(refined, applied, _) {
     identical(refined, dipole) and identical(applied, criteria)
   }
@@ -195,7 +195,7 @@ fn answer(dipole: Dipole, criteria: Criteria) -> Outcome {
 
   io.write_stdout(answer_text.heading(dipole))
   outcome = refinement.refine(dipole, criteria, rounds => {
-    io.write_stdout(answer_text.latest_round(dipole, rounds))
+    io.write_stdout(answer_text.latest_round_line(dipole, rounds))
   })
 
   io.write_stdout(answer_text.conclusion(criteria, outcome))
@@ -262,14 +262,14 @@ fn run(options: Options, frequencies: [Frequency]) -> Bool {
   criteria = Criteria { tolerance: options.tolerance, min_radii: options.min_segment }
   var all_converged = true, outcomes = List<Outcome>()
   for index, Frequency { megahertz, .. } in frequencies {
-    invariant refinement.refine.calls.size == index and answer.calls.size == index
+    invariant refinement.refine.calls.size == index and refine_and_print.calls.size == index
     invariant all_converged == have_all_converged()
     invariant io.write_stdout never failed
     invariant are_refined(outcomes)
 
     if index > 0 { print_blank_line() }
     dipole = Dipole { length: options.length, radius: options.radius, megahertz }
-    outcome = answer(dipole, criteria)
+    outcome = refine_and_print(dipole, criteria)
     if outcome.verdict is not :converged { all_converged = false }
     outcomes.push(outcome)
   }
@@ -304,13 +304,13 @@ fn main() -> u8 {
   }
 
   // A bad frequency or range is refused before anything is solved.
-  claim if frequency.read_all failed _ { result == 2 and answer.calls.size == 0 }
+  claim if frequency.read_all failed _ { result == 2 and refine_and_print.calls.size == 0 }
 
   // Unless output was lost, every frequency is answered. The code then says whether all converged,
   // unless the file couldn't be written.
   claim every frequency.read_all(_) returned frequencies {
     if io.write_stdout never failed {
-      answer.calls.size == frequencies.size
+      refine_and_print.calls.size == frequencies.size
         and refinement.refine.calls.size == frequencies.size
         and result == if io.save failed _ { 3 } else if have_all_converged() { 0 } else { 1 }
     } else {
