@@ -1,19 +1,12 @@
 // These rows are made up, to reach the ties and zeros that a solver seldom gives.
-import ./frequency
+import ./fixtures { load_from, rows_at }
 import ./summary { Answer, Load }
 
 fn load(reactance: F64, swr: F64) -> Load { Load { ..refined(32, [reactance]), swr } }
 
 // Its rounds start at `first` segments, and give these reactances.
 fn refined(first: Int, reactances: [F64]) -> Load {
-  impedances = reactances.map(im => Complex { re: 50, im })
-  segments = List.filled_by(reactances.size, round => first << round)
-  Load {
-    impedance: impedances[impedances.size - 1],
-    swr: 1,
-    rounds: Rounds { segments, impedances },
-    warnings: [],
-  }
+  load_from(reactances.map(im => Complex { re: 50, im }), first)
 }
 
 fn with_x(reactance: F64) -> Answer { :converged(load(reactance, 1)) }
@@ -21,14 +14,6 @@ fn with_x(reactance: F64) -> Answer { :converged(load(reactance, 1)) }
 fn with_rounds(first: Int, reactances: [F64]) -> Answer { :converged(refined(first, reactances)) }
 
 fn with_swr(swr: F64) -> Answer { :converged(load(0, swr)) }
-
-fn rows_at(megahertz: Str, answers: [Answer]) -> List<Row> {
-  frequencies = frequency.read_all(megahertz.words().map(word => "{word}")) catch _ {
-    panic("they're frequencies")
-  }
-
-  List.filled_by(answers.size, i => Row { frequency: frequencies[i], answer: answers[i] })
-}
 
 test "a tie for the lowest SWR goes to the lower frequency, but only if it's exact" {
   expect lowest_swr(rows_at("1 2 3", [3.0, 1.5, 1.5].map(with_swr))) == Lowest { at: 1, swr: 1.5 }

@@ -1,8 +1,5 @@
 import ./dipole { Dipole }
-
-fn in_wavelengths(length: F64, radius: F64) -> Dipole {
-  Dipole { length, radius, megahertz: 299.792458 }
-}
+import ./fixtures { in_wavelengths }
 
 test "a segment may be exactly as short as the limit, and no shorter" {
   expect limit(in_wavelengths(0.64, 0.005), 2, 64) is none

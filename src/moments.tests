@@ -1,12 +1,8 @@
 import math { pi, tau }
 import ./complex { Complex }
 import ./dipole { Dipole }
+import ./fixtures { in_wavelengths }
 import ./hallen
-
-// At this frequency, a meter is a wavelength.
-fn in_wavelengths(length: F64, radius: F64) -> Dipole {
-  Dipole { length, radius, megahertz: 299.792458 }
-}
 
 test "a half-wave dipole of two segments has the textbook's impedance" {
   impedance = feed_impedance(in_wavelengths(0.5, 1e-9), 2)

@@ -1,13 +1,10 @@
 import ./complex { Complex }
 import ./dipole { Dipole }
+import ./fixtures { in_wavelengths }
 import ./hallen
 import ./moments
 
 const usual = Criteria { tolerance: :percent(2), min_radii: 2 }
-
-fn in_wavelengths(length: F64, radius: F64) -> Dipole {
-  Dipole { length, radius, megahertz: 299.792458 }
-}
 
 fn refine_quietly(dipole: Dipole, criteria: Criteria) -> Outcome {
   refine(dipole, criteria, _ => {})

@@ -1,19 +1,9 @@
 import printf
-import ./fixtures { decimal }
+import ./complex { Complex }
+import ./fixtures { decimal, load_from, rows_at }
 import ./fraction
-import ./frequency
+import ./summary { Answer }
 import ./complex
-import ./refinement
-
-fn row_with_x(megahertz: Str, im: F64) -> Row {
-  frequencies = frequency.read_all([megahertz]) catch _ { panic("it's a frequency: {megahertz}") }
-  impedance = complex.Complex { re: 50, im }
-  rounds = refinement.Rounds { segments: [32], impedances: [impedance] }
-  Row {
-    frequency: frequencies[0],
-    answer: :converged(Load { impedance, swr: 1, rounds, warnings: [] }),
-  }
-}
 
 fn is_in_order(decimals: [Str]) -> Bool {
   exact = decimals.map(text => fraction.read(text) else panic("it's a frequency: {text}"))
@@ -24,8 +14,8 @@ fn is_in_order(decimals: [Str]) -> Bool {
 // would, compares its decimals exactly, and returns its `near`.
 fn checked_near(lower: Str, upper: Str, share: F64) -> Text {
   xs = if share == 0 { [0.0, -1.0] } else { [-share, 1 - share] }
-  rows = [row_with_x(lower, xs[0]), row_with_x(upper, xs[1])]
-  finding = finding_lines(rows, 2).lines()[1]
+  answers = xs.map(im => Answer.converged(load_from([Complex { re: 50, im }])))
+  finding = finding_lines(rows_at("{lower} {upper}", answers), 2).lines()[1]
   [_, "between", from, "and", to, "MHz,", "near", near] = finding.words().list() else {
     panic("the finding has the wrong form: {finding}")
   }

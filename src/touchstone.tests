@@ -1,5 +1,4 @@
-import ./frequency
-import ./refinement { Rounds }
+import ./fixtures { load_from, rows_at }
 import ./summary { Answer }
 import ./swr
 
@@ -52,23 +51,13 @@ test "S is finite and on the chart, however bad the match is" {
   expect reflection(load, each(1e-20, 50.0, 1e20)).abs() <= 1 + 1e-15
 }
 
-fn load_of(re: F64, im: F64) -> Load {
-  impedance = Complex { re, im }
-  Load { impedance, swr: swr.of(impedance, 50), rounds: Rounds {}, warnings: [] }
-}
-
-fn row_at(megahertz: Str, answer: Answer) -> Row {
-  frequencies = frequency.read_all([megahertz]) catch _ { panic("it's a frequency") }
-  Row { frequency: frequencies[0], answer }
-}
-
 test "each row with an R and X has a line, which says if it's unconverged" {
-  rows = [
-    row_at("7.0", :converged(load_of(150, 0))),
-    row_at("14.10", :unconverged(load_of(50, -100))),
-    row_at("21", :unconverged(none)),
-    row_at("2e6", :converged(load_of(50, 0))),
-  ]
+  rows = rows_at("7.0 14.10 21 2e6", [
+    :converged(load_from([Complex { re: 150 }])),
+    :unconverged(load_from([Complex { re: 50, im: -100 }])),
+    :unconverged(none),
+    :converged(load_from([Complex { re: 50 }])),
+  ])
   expected = """
     ! dipole: 10.3 m long, with a radius of 0.001 m
     # MHZ S RI R 50
@@ -81,20 +70,22 @@ test "each row with an R and X has a line, which says if it's unconverged" {
 }
 
 test "with no result at all, the file has just its first two lines" {
-  expect text(1, 0.5, 50.5, [row_at("144", :unconverged(none))])
+  expect text(1, 0.5, 50.5, rows_at("144", [:unconverged(none)]))
     == "! dipole: 1 m long, with a radius of 0.5 m\n# MHZ S RI R 50.5\n"
 }
 
 type Exponent = Int where -30 <= it <= 30
 
 test "both parts of S read back exactly" (r: Exponent, x: Exponent, digits: Thousandths) {
-  load = load_of(1.7 * 10.0.powi(r), F64(digits) / 7 * 10.0.powi(x))
+  load = load_from([Complex { re: 1.7 * 10.0.powi(r), im: F64(digits) / 7 * 10.0.powi(x) }])
   s = reflection(load.impedance, 50)
-  lines = text(1, 0.001, 50, [row_at("14.1", :converged(load))]).lines()
+  lines = text(1, 0.001, 50, rows_at("14.1", [:converged(load)])).lines()
   (written, label) = lines[2].cut_text(" ! ")
   expect written.split(' ').map(word => word.to_float()) == [some(14.1), some(s.re), some(s.im)]
   expect label == if load.swr > 1e9 { "R imprecise" } else { none }
 }
+
+fn line_for(answer: Answer) -> Text { text(1, 0.001, 50, rows_at("7", [answer])).lines()[2] }
 
 type ManyDecades = Int where 1 <= it <= 30
 
@@ -105,7 +96,7 @@ test "a line gives back its row's R, or says that it doesn't" (
 ) {
   target = each(1.0, 3.0) * 10.0.powi(decades)
   impedance = load_with_swr(target, target.pow(F64(place) / 1000), 50)
-  written = line_for(:converged(load_of(impedance.re, impedance.im)))
+  written = line_for(:converged(load_from([impedance])))
   [_, some(re), some(im), ..] = written.words().map(word => word.to_float()) else {
     panic("it has an S: {written}")
   }
@@ -115,10 +106,8 @@ test "a line gives back its row's R, or says that it doesn't" (
     or written.ends_with(" ! R imprecise")
 }
 
-fn line_for(answer: Answer) -> Text { text(1, 0.001, 50, [row_at("7", answer)]).lines()[2] }
-
 test "a line's labels are in order, and R is only imprecise over an SWR of 1e9" {
-  load = Load { ..load_of(150, 0), warnings: [:not_thin, :gap_sensitive] }
+  load = Load { ..load_from([Complex { re: 150 }]), warnings: [:not_thin, :gap_sensitive] }
   expect line_for(:unconverged(Load { ..load, swr: 1e9 }))
     == "7 0.5 0 ! not thin ! gap-sensitive ! unconverged"
   expect line_for(:unconverged(Load { ..load, swr: each(1_000_000_000.001, F64.infinity()) }))
