@@ -2,7 +2,7 @@
 import ./columns
 import ./complex { Complex }
 import ./dipole { Dipole }
-import ./refinement { Criteria, Outcome, Rounds, Verdict }
+import ./refinement { Criteria, Outcome, Round, Verdict }
 import ./rounding { four_digits, four_digits_covering, six_digits }
 import ./tolerance { Tolerance, floor_for, is_reactance_under_floor, rounds_to_agree }
 import ./warnings { Warning }
@@ -15,14 +15,9 @@ pub fn heading(dipole: Dipole) -> Text {
     + columns.line(["segments", "radii each", "R (ohm)", "X (ohm)", "change in R", "change in X"])
 }
 
-pub fn latest_round_line(dipole: Dipole, rounds: Rounds) -> Text {
-  latest = rounds.segments.size - 1
-  round_line(
-    dipole,
-    rounds.segments[latest],
-    rounds.impedances[latest],
-    rounds.impedances.get(latest - 1),
-  )
+pub fn latest_round_line(dipole: Dipole, rounds: [Round]) -> Text {
+  latest = rounds[rounds.size - 1]
+  round_line(dipole, latest.segments, latest.impedance, rounds.get(rounds.size - 2)?.impedance)
 }
 
 fn round_line(dipole: Dipole, segments: Int, impedance: Complex, previous: Complex?) -> Text {
@@ -47,10 +42,10 @@ pub fn conclusion(criteria: Criteria, outcome: Outcome) -> Text {
 
   // The label is followed by the last round's impedance, if there is one, and then by the reason.
   // A warning follows just if an antenna could have that impedance, and its R is over 1,000 ohms.
-  claim if outcome.rounds.impedances.last() is some(last) {
+  claim if outcome.rounds.last() is some(last) {
     result
-      == "{label(outcome.verdict)}: Z = {ohms(last)}\n  {reason(criteria, outcome)}\n"
-        + if last.re > 1000 and outcome.verdict is not :unphysical {
+      == "{label(outcome.verdict)}: Z = {ohms(last.impedance)}\n  {reason(criteria, outcome)}\n"
+        + if last.impedance.re > 1000 and outcome.verdict is not :unphysical {
           "warning: R is over 1000 ohm, so this answer depends on the feed gap.\n"
         } else {
           ""
@@ -59,8 +54,8 @@ pub fn conclusion(criteria: Criteria, outcome: Outcome) -> Text {
     result == "{label(outcome.verdict)}: no result\n  {reason(criteria, outcome)}\n"
   }
 
-  answer = if outcome.rounds.impedances.last() is some(last) {
-    "Z = {ohms(last)}"
+  answer = if outcome.rounds.last() is some(last) {
+    "Z = {ohms(last.impedance)}"
   } else {
     "no result"
   }
@@ -84,8 +79,9 @@ fn reason(criteria: Criteria, outcome: Outcome) -> Text {
   }
 
   // It only says that X met the tolerance itself if X wasn't measured against its floor.
-  claim if outcome.verdict is :converged and outcome.rounds.impedances.last() is some(last) {
-    if criteria.tolerance is :percent(_) and last.im.abs() < floor_for(last.re) {
+  claim if outcome.verdict is :converged and outcome.rounds.last() is some(last) {
+    if criteria.tolerance is :percent(_)
+        and last.impedance.im.abs() < floor_for(last.impedance.re) {
       result.starts_with("R stayed within ")
     } else {
       result.starts_with("R and X both stayed within ")
@@ -93,9 +89,9 @@ fn reason(criteria: Criteria, outcome: Outcome) -> Text {
   }
 
   match outcome.verdict {
-    :converged => agreement(criteria.tolerance, outcome.rounds.impedances)
+    :converged => agreement(criteria.tolerance, outcome.rounds)
     :stopped(limit, refused) => {
-      needs = if outcome.rounds.segments.is_empty() {
+      needs = if outcome.rounds.is_empty() {
         "The first round needs at least {refused} segments"
       } else {
         "The next round needs {refused} segments"
@@ -111,11 +107,12 @@ fn reason(criteria: Criteria, outcome: Outcome) -> Text {
   }
 }
 
-fn agreement(tolerance: Tolerance, impedances: [Complex]) -> Text {
-  latest = impedances.last() else panic("it has rounds")
+fn agreement(tolerance: Tolerance, rounds: [Round]) -> Text {
+  latest = rounds.last()?.impedance else panic("it has rounds")
   span = "over the last {rounds_to_agree} rounds"
   if tolerance is :percent(_) and is_reactance_under_floor(latest) {
-    changes = impedances.last_items(rounds_to_agree).map(earlier => (latest.im - earlier.im).abs())
+    changes =
+      rounds.last_items(rounds_to_agree).map(earlier => (latest.im - earlier.impedance.im).abs())
     allowance = four_digits_covering(tolerance.allowance(latest).im, changes)
     "R stayed within {tolerance}, and X within {allowance} ohm, {span}."
   } else {

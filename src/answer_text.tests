@@ -7,7 +7,7 @@ test "only an R that's over 1,000 ohms, and that an antenna could have, is warne
     (2000.0, F64.infinity(), Verdict.unphysical, false),
     (F64.infinity(), 0.0, Verdict.unphysical, false),
   )
-  rounds = Rounds { segments: [32], impedances: [Complex { re, im }] }
+  rounds: List<Round> = [Round { segments: 32, impedance: Complex { re, im } }]
   outcome = Outcome { dipole: Dipole { length: 1, radius: 0.001, megahertz: 273 }, rounds, verdict }
   text = conclusion(Criteria { tolerance: :ohms(1), min_radii: 2 }, outcome)
   expect text.contains("\nwarning: R is over 1000 ohm") == is_warned

@@ -1,7 +1,7 @@
 // What a summary's rows show. They're in rising order, and each finding gives their positions.
 import ./complex { Complex }
 import ./frequency { are_close }
-import ./refinement { Rounds }
+import ./refinement { Round }
 import ./summary { Row }
 import ./warnings { Warning }
 
@@ -87,13 +87,14 @@ fn resonance_above(rows: [Row], lower: Int) -> Resonance? {
 }
 
 // Returns the X of each at the highest segment count that both solved.
-fn reactances_cut_alike(a: Rounds, b: Rounds) -> (F64, F64)? {
-  count = try a.segments.filter(solved => b.segments.has(solved)).max()
+fn reactances_cut_alike(a: [Round], b: [Round]) -> (F64, F64)? {
+  count =
+    try a.map(round => round.segments).filter(solved => reactance_at(b, solved) is not none).max()
   (try reactance_at(a, count), try reactance_at(b, count))
 }
 
-fn reactance_at(rounds: Rounds, count: Int) -> F64? {
-  rounds.impedances.get(try rounds.segments.find(count))?.im
+fn reactance_at(rounds: [Round], count: Int) -> F64? {
+  rounds.first_where(round => round.segments == count)?.impedance.im
 }
 
 // After X has stepped back across zero, it crosses again at what's really the same resonance.
@@ -149,22 +150,26 @@ spec fn moves(rows: [Row], lower: Int, is_rising: Bool) -> Bool {
   0 <= lower < rows.size - 1
     and rows[lower].answer is :converged(below)
     and rows[lower + 1].answer is :converged(above)
-    and any count in below.rounds.segments {
-      is_highest_shared(below.rounds, above.rounds, count)
-        and solved_with(below.rounds, count) is some(from)
-        and solved_with(above.rounds, count) is some(to)
+    and any round in below.rounds {
+      is_highest_shared(below.rounds, above.rounds, round.segments)
+        and solved_with(below.rounds, round.segments) is some(from)
+        and solved_with(above.rounds, round.segments) is some(to)
         and if is_rising { from.im < to.im } else { from.im > to.im }
     }
 }
 
-spec fn is_highest_shared(a: Rounds, b: Rounds, count: Int) -> Bool {
-  a.segments.has(count)
-    and b.segments.has(count)
-    and every other in a.segments { other <= count or not b.segments.has(other) }
+spec fn is_highest_shared(a: [Round], b: [Round], count: Int) -> Bool {
+  has_count(a, count)
+    and has_count(b, count)
+    and every other in a { other.segments <= count or not has_count(b, other.segments) }
 }
 
-spec fn solved_with(rounds: Rounds, count: Int) -> Complex? {
-  if rounds.segments.find(count) is some(round) { rounds.impedances.get(round) } else { none }
+spec fn has_count(rounds: [Round], count: Int) -> Bool {
+  any round in rounds { round.segments == count }
+}
+
+spec fn solved_with(rounds: [Round], count: Int) -> Complex? {
+  rounds.first_where(round => round.segments == count)?.impedance
 }
 
 pub fn bands(rows: [Row], max_swr: F64) -> List<Band> {

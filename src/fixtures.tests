@@ -2,7 +2,7 @@
 import ./complex { Complex }
 import ./dipole { Dipole }
 import ./frequency
-import ./refinement { Rounds }
+import ./refinement { Round }
 import ./summary { Answer, Load, Row }
 import ./swr
 
@@ -16,13 +16,11 @@ pub fn in_wavelengths(length: F64, radius: F64) -> Dipole {
 // A load on a 50 ohm line. Its rounds start at `first_count` segments, and give these impedances.
 pub fn load_from(impedances: [Complex], first_count: Int = 32) -> Load {
   impedance = impedances.last() else panic("a load has rounds")
-  segments = List.filled_by(impedances.size, round => first_count << round)
-  Load {
-    impedance,
-    swr: swr.of(impedance, 50),
-    rounds: Rounds { segments, impedances },
-    warnings: [],
-  }
+  rounds = List.filled_by(impedances.size, i => {
+    Round { segments: first_count << i, impedance: impedances[i] }
+  })
+
+  Load { impedance, swr: swr.of(impedance, 50), rounds, warnings: [] }
 }
 
 // Gives each answer the next frequency in `megahertz`, which is written as on the command line.

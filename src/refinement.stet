@@ -14,18 +14,20 @@ pub type Verdict =
   | stopped(limit: mesh.Limit, refused_segments: Int)
   | unphysical  // The last round's resistance isn't positive, or a part of it isn't a number.
 
-// Round i has `segments[i]` segments, and gave `impedances[i]`.
-pub data Rounds { segments: List<Int> = [], impedances: List<Complex> = [] }
+// One solve: how many segments the wire was cut into, and the impedance that they gave.
+pub data Round { segments: Int, impedance: Complex }
 
-pub data Outcome { dipole: Dipole, rounds: Rounds, verdict: Verdict }
+fn impedances_of(rounds: [Round]) -> List<Complex> { rounds.map(round => round.impedance) }
+
+pub data Outcome { dipole: Dipole, rounds: List<Round>, verdict: Verdict }
 
 // The last round's impedance, unless there's none or no antenna could have it.
 pub fn Outcome.impedance(self) -> Complex? {
-  if @verdict is :unphysical { none } else { @rounds.impedances.last() }
+  if @verdict is :unphysical { none } else { @rounds.last()?.impedance }
 }
 
 // Calls `on_round` with the rounds so far, as soon as each is solved.
-pub fn refine<E>(dipole: Dipole, criteria: Criteria, on_round: fn(Rounds) fails E) -> Outcome {
+pub fn refine<E>(dipole: Dipole, criteria: Criteria, on_round: fn([Round]) fails E) -> Outcome {
   // No solve has segments that are too short.
   claim before moments.feed_impedance(solved, count) {
     identical(solved, dipole) and not mesh.is_too_short(dipole, criteria.min_radii, count)
@@ -35,53 +37,54 @@ pub fn refine<E>(dipole: Dipole, criteria: Criteria, on_round: fn(Rounds) fails 
   claim if succeeds {
     identical(result.dipole, dipole)
       and are_solves(dipole, result.rounds)
-      and moments.feed_impedance.calls.size == result.rounds.segments.size
+      and moments.feed_impedance.calls.size == result.rounds.size
   } except [on_round]
 
   // Converged means that the last three rounds agree.
   claim if succeeds and result.verdict is not :unphysical {
-    (result.verdict is :converged) == last_three_agree(criteria.tolerance, result.rounds.impedances)
+    (result.verdict is :converged)
+      == last_three_agree(criteria.tolerance, impedances_of(result.rounds))
   }
 
   // It only blames the segments' length when twice as many really would be too short.
   claim if succeeds and result.verdict is :stopped(:too_short, refused) {
     mesh.is_too_short(dipole, criteria.min_radii, refused)
-      and if result.rounds.segments.last() is some(last) { refused == 2 * last }
+      and if result.rounds.last() is some(last) { refused == 2 * last.segments }
   }
 
   // Each round has twice the segments of the one before.
-  claim if succeeds { doubles(result.rounds.segments) }
+  claim if succeeds { doubles(result.rounds) }
 
   // It only says "too many" past 2^24 segments, and when their length isn't the reason.
   claim if succeeds and result.verdict is :stopped(:too_many, refused) {
     refused > 16_777_216
       and not mesh.is_too_short(dipole, criteria.min_radii, refused)
-      and if result.rounds.segments.last() is some(last) { refused == 2 * last }
+      and if result.rounds.last() is some(last) { refused == 2 * last.segments }
   }
 
   // It says "unphysical" exactly when the last round is, and no round follows such a one.
   claim if succeeds {
     (result.verdict is :unphysical)
-      == (result.rounds.impedances.last() is some(last) and not could_be_real(last))
+      == (result.rounds.last() is some(last) and not could_be_real(last.impedance))
   }
 
   // It stops as soon as there's a reason to.
   claim if succeeds {
-    every i in 0..result.rounds.impedances.size - 1 {
-      goes_on_after(criteria.tolerance, result.rounds.impedances, i)
+    every i in 0..result.rounds.size - 1 {
+      goes_on_after(criteria.tolerance, impedances_of(result.rounds), i)
     }
   }
 
   // There's no result only if there was no count to start from.
   claim if succeeds {
-    result.rounds.impedances.is_empty() == not mesh.can_be_solved(dipole, criteria.min_radii)
+    result.rounds.is_empty() == not mesh.can_be_solved(dipole, criteria.min_radii)
   }
 
   // The first count that's solved, or else the one that's refused, is the mesh's.
   claim if succeeds {
     start = mesh.first_count(dipole, criteria.min_radii)
-    if result.rounds.segments.first() is some(first) {
-      first == start
+    if result.rounds.first() is some(first) {
+      first.segments == start
     } else {
       result.verdict is :stopped(_, refused) and refused == start
     }
@@ -89,20 +92,20 @@ pub fn refine<E>(dipole: Dipole, criteria: Criteria, on_round: fn(Rounds) fails 
 
   // Segments that are too long to see the feed gap can agree on a wrong answer, so they get no say.
   claim if succeeds and result.verdict is :converged {
-    mesh.sees_gap(dipole, result.rounds.segments[0])
+    mesh.sees_gap(dipole, result.rounds[0].segments)
   }
 
-  var rounds = Rounds {}, segments = mesh.first_count(dipole, criteria.min_radii)
+  var rounds = List<Round>(), segments = mesh.first_count(dipole, criteria.min_radii)
   loop {
-    invariant doubles(rounds.segments)
-    invariant if rounds.segments.last() is some(last) { segments == 2 * last }
-    invariant not last_three_agree(criteria.tolerance, rounds.impedances)
+    invariant doubles(rounds)
+    invariant if rounds.last() is some(last) { segments == 2 * last.segments }
+    invariant not last_three_agree(criteria.tolerance, impedances_of(rounds))
     invariant are_solves(dipole, rounds)
-    invariant moments.feed_impedance.calls.size == rounds.segments.size
-    invariant (rounds.segments.first() else segments)
+    invariant moments.feed_impedance.calls.size == rounds.size
+    invariant (rounds.first()?.segments else segments)
       == mesh.first_count(dipole, criteria.min_radii)
-    invariant every i in 0..rounds.impedances.size {
-      goes_on_after(criteria.tolerance, rounds.impedances, i)
+    invariant every i in 0..rounds.size {
+      goes_on_after(criteria.tolerance, impedances_of(rounds), i)
     }
 
     if mesh.limit(dipole, criteria.min_radii, segments) is some(limit) {
@@ -110,11 +113,10 @@ pub fn refine<E>(dipole: Dipole, criteria: Criteria, on_round: fn(Rounds) fails 
     }
 
     impedance = moments.feed_impedance(dipole, segments)
-    rounds.segments.push(segments)
-    rounds.impedances.push(impedance)
+    rounds.push(Round { segments, impedance })
     on_round(rounds)
     if not is_physical(impedance) { return Outcome { dipole, rounds, verdict: :unphysical } }
-    if criteria.tolerance.has_settled(rounds.impedances) {
+    if criteria.tolerance.has_settled(impedances_of(rounds)) {
       return Outcome { dipole, rounds, verdict: :converged }
     }
 
@@ -123,16 +125,16 @@ pub fn refine<E>(dipole: Dipole, criteria: Criteria, on_round: fn(Rounds) fails 
 }
 
 // Each round's impedance is what the solver gives for this wire and that round's count.
-pub spec fn are_solves(dipole: Dipole, rounds: Rounds) -> Bool {
-  rounds.segments.size == rounds.impedances.size and every i, count in rounds.segments {
-    count >= 2
-      and count % 2 == 0
-      and identical(rounds.impedances[i], moments.feed_impedance(dipole, count))
+pub spec fn are_solves(dipole: Dipole, rounds: [Round]) -> Bool {
+  every round in rounds {
+    round.segments >= 2
+      and round.segments % 2 == 0
+      and identical(round.impedance, moments.feed_impedance(dipole, round.segments))
   }
 }
 
-spec fn doubles(counts: [Int]) -> Bool {
-  every i in 1..counts.size { counts[i] == 2 * counts[i - 1] }
+spec fn doubles(rounds: [Round]) -> Bool {
+  every i in 1..rounds.size { rounds[i].segments == 2 * rounds[i - 1].segments }
 }
 
 spec fn could_be_real(impedance: Complex) -> Bool {

@@ -10,19 +10,21 @@ fn refine_quietly(dipole: Dipole, criteria: Criteria) -> Outcome {
   refine(dipole, criteria, _ => {})
 }
 
+fn counts_of(rounds: [Round]) -> List<Int> { rounds.map(round => round.segments) }
+
 test "each round is passed on as it's solved" {
   dipole = in_wavelengths(0.5, 1e-5)
-  var seen = List<Rounds>()
+  var seen = List<List<Round>>()
   outcome = refine(dipole, usual, rounds => seen.push(rounds))
   expect outcome.verdict == :converged
-  expect seen.map(rounds => rounds.segments) == [[32], [32, 64], [32, 64, 128]]
-  expect outcome.rounds.impedances
+  expect seen.map(counts_of) == [[32], [32, 64], [32, 64, 128]]
+  expect impedances_of(outcome.rounds)
     == [32, 64, 128].map(count => moments.feed_impedance(dipole, count))
 }
 
 test "the limit stops refining before the round that would break it" {
   outcome = refine_quietly(in_wavelengths(0.5, 1e-3), Criteria { ..usual, tolerance: :ohms(0.01) })
-  expect outcome.rounds.segments == [32, 64, 128]
+  expect counts_of(outcome.rounds) == [32, 64, 128]
   expect outcome.verdict == :stopped(:too_short, 256)
 }
 
@@ -34,13 +36,13 @@ test "settling in the last round that's allowed is converged" {
 test "nothing is solved if the first round would break the limit" {
   dipole = in_wavelengths(0.5, 0.2)
   expect refine_quietly(dipole, usual)
-    == Outcome { dipole, rounds: Rounds {}, verdict: :stopped(:too_short, 2) }
+    == Outcome { dipole, rounds: [], verdict: :stopped(:too_short, 2) }
 }
 
 test "a resonant dipole converges, though its reactance changes sign" {
   outcome = refine_quietly(in_wavelengths(0.4878, 1e-5), usual)
   expect outcome.verdict == :converged
-  expect outcome.rounds.impedances[0].im < 0 < outcome.rounds.impedances[2].im
+  expect outcome.rounds[0].impedance.im < 0 < outcome.rounds[2].impedance.im
 }
 
 test "a result that no antenna could have isn't converged" {
@@ -64,7 +66,7 @@ test "a converged answer is within its tolerance of one with far more segments" 
   for percent in [5.0, 2.0, 1.0] {
     outcome = refine_quietly(dipole, Criteria { tolerance: :percent(percent), min_radii: 0.1 })
     expect outcome.verdict == :converged
-    answer = outcome.rounds.impedances.last() else panic("a converged answer has rounds")
+    answer = outcome.rounds.last()?.impedance else panic("a converged answer has rounds")
     expect (answer.re - finest.re).abs() <= percent / 100 * finest.re
     if (length, thickness, percent) == (0.9, 1e-3, 1.0) {
       // The tolerance bounds the change and not the error. This X turns around at 512 segments, so
@@ -82,7 +84,7 @@ test "a converged answer for tubing is within its tolerance of another solver's"
   dipole = in_wavelengths(length, length / radii)
   outcome = refine_quietly(dipole, Criteria { ..usual, tolerance: :percent(percent) })
   expect outcome.verdict == :converged
-  answer = outcome.rounds.impedances.last() else panic("a converged answer has rounds")
+  answer = outcome.rounds.last()?.impedance else panic("a converged answer has rounds")
   expected = hallen.tube_impedance(length, dipole.radius, length / 50)
   expect (answer.re - expected.re).abs() <= percent / 100 * expected.re
   expect (answer.im - expected.im).abs() <= percent / 100 * reactance_scale(expected)
@@ -97,6 +99,6 @@ test "refining ends without a crash, and never converges on nonsense" (
   min_radii = Positive.of(max(criteria.min_radii, dipole.length / dipole.radius / 128)) else return
   outcome = refine_quietly(dipole, Criteria { ..criteria, min_radii })
   if outcome.verdict is :converged {
-    expect outcome.rounds.impedances.all(z => z.re > 0 and z.abs().is_finite())
+    expect impedances_of(outcome.rounds).all(z => z.re > 0 and z.abs().is_finite())
   }
 }

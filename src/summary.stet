@@ -2,13 +2,13 @@
 import ./complex { Complex }
 import ./dipole { Positive }
 import ./frequency { Frequency }
-import ./refinement { Outcome, Rounds }
+import ./refinement { Outcome, Round }
 import ./swr
 import ./warnings { Warning }
 
 // A result that an antenna could have, the SWR that it gives on the user's line, the rounds that
 // led to it, and its answer's warnings.
-pub data Load { impedance: Complex, swr: F64, rounds: Rounds, warnings: List<Warning> }
+pub data Load { impedance: Complex, swr: F64, rounds: List<Round>, warnings: List<Warning> }
   where swr > 0
 
 pub type Answer = converged(Load) | unconverged(Load?)
@@ -55,14 +55,14 @@ spec fn stands_for(answer: Answer, outcome: Outcome) -> Bool {
   match answer {
     :converged(load) => outcome.verdict is :converged and is_result_of(load, outcome)
     :unconverged(some(load)) => outcome.verdict is :stopped(_, _) and is_result_of(load, outcome)
-    :unconverged(none) => outcome.verdict is :unphysical or outcome.rounds.impedances.is_empty()
+    :unconverged(none) => outcome.verdict is :unphysical or outcome.rounds.is_empty()
   }
 }
 
 // It has the outcome's rounds and warnings, and its impedance is the last round's.
 spec fn is_result_of(load: Load, outcome: Outcome) -> Bool {
   identical(load.rounds, outcome.rounds)
-    and identical(outcome.rounds.impedances.last(), some(load.impedance))
+    and identical(outcome.rounds.last()?.impedance, some(load.impedance))
     and load.warnings.has(:not_thin) == not outcome.dipole.is_thin()
     and load.warnings.has(:gap_sensitive) == (load.impedance.re > 1000)
 }

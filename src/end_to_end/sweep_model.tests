@@ -4,7 +4,7 @@ import server/scenarios { read_file, run_command }
 import ../complex { Complex }
 import ../dipole { Dipole, Positive }
 import ../main { with_tool }
-import ../refinement { Criteria, Rounds }
+import ../refinement { Criteria, Round }
 import ./helpers { read_labels, read_point }
 
 // A sweep of a wire that's one meter long. These reach its first resonance and antiresonance, and
@@ -22,7 +22,13 @@ fn Sweep.arguments(self, percent: Positive) -> Text {
   "-l 1 -r 0.001 -t {percent}% -m 4 -z {@line} {ranges.join(" ")}"
 }
 
-data ModelRow { megahertz: Int, impedance: Complex, swr: F64, has_converged: Bool, rounds: Rounds }
+data ModelRow {
+  megahertz: Int,
+  impedance: Complex,
+  swr: F64,
+  has_converged: Bool,
+  rounds: List<Round>,
+}
 
 fn Sweep.expected_rows(self, percent: Positive) -> List<ModelRow> {
   var rows = List<ModelRow>()
@@ -36,7 +42,7 @@ fn Sweep.expected_rows(self, percent: Positive) -> List<ModelRow> {
     if not is_typed { continue }
     dipole = Dipole { length: 1, radius: 0.001, megahertz: F64(megahertz) }
     outcome = refinement.refine(dipole, criteria, _ => {})
-    impedance = outcome.rounds.impedances.last() else panic("it has rounds")
+    impedance = outcome.rounds.last()?.impedance else panic("it has rounds")
     g = (impedance - line).abs() / (impedance + line).abs()
     has_converged = outcome.verdict is :converged
     rows.push(ModelRow {
@@ -69,9 +75,10 @@ fn is_run(rows: [ModelRow], first: Int, last: Int, limit: F64) -> Bool {
 }
 
 // How far X moves from one row to another, at the highest segment count that both solved.
-fn shared_change(from: Rounds, to: Rounds) -> F64 {
-  for i, count in reverse from.segments {
-    if to.segments.find(count) is some(j) { return to.impedances[j].im - from.impedances[i].im }
+fn shared_change(from: [Round], to: [Round]) -> F64 {
+  for round in reverse from {
+    alike = to.first_where(other => other.segments == round.segments) else continue
+    return alike.impedance.im - round.impedance.im
   }
 
   panic("close rows that converged share a count")
