@@ -70,7 +70,7 @@ pub fn resonances(rows: [Row]) -> List<Resonance> {
 fn resonance_above(rows: [Row], lower: Int) -> Resonance? {
   :converged(below) = rows[lower].answer else return none
   :converged(above) = rows[lower + 1].answer else return none
-  (x_below, x_above) = (below.impedance.im, above.impedance.im)
+  (x_below, x_above) = (below.impedance().im, above.impedance().im)
   if (x_below < 0) == (x_above < 0) { return none }
 
   is_rising = x_below < 0
@@ -109,10 +109,10 @@ spec fn changes_sign(rows: [Row], lower: Int) -> Bool {
   0 <= lower < rows.size - 1
     and rows[lower].answer is :converged(below)
     and rows[lower + 1].answer is :converged(above)
-    and (below.impedance.im < 0) != (above.impedance.im < 0)
+    and (below.impedance().im < 0) != (above.impedance().im < 0)
 }
 
-spec fn is_negative(row: Row) -> Bool { row.answer is :converged(load) and load.impedance.im < 0 }
+spec fn is_negative(row: Row) -> Bool { row.answer is :converged(load) and load.impedance().im < 0 }
 
 spec fn counts(rows: [Row], lower: Int) -> Bool {
   changes_sign(rows, lower)

@@ -109,7 +109,7 @@ test "an X that crosses zero once has one finding, wherever each row stopped ref
   })
 
   found = resonances(rows_at("100:102:0.1", loads.map(each_load => Answer.converged(each_load))))
-  is_negative = loads.map(each_load => each_load.impedance.im < 0)
+  is_negative = loads.map(each_load => each_load.impedance().im < 0)
   is_seen = is_negative.find(is_rising) is some(start) and is_negative[start..].has(not is_rising)
   expect found.map(resonance => resonance.is_rising) == if is_seen { [is_rising] } else { [] }
 }

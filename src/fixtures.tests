@@ -20,7 +20,7 @@ pub fn load_from(impedances: [Complex], first_count: Int = 32) -> Load {
     Round { segments: first_count << i, impedance: impedances[i] }
   })
 
-  Load { impedance, swr: swr.of(impedance, 50), rounds, warnings: [] }
+  Load { rounds, swr: swr.of(impedance, 50), warnings: [] }
 }
 
 // Gives each answer the next frequency in `megahertz`, which is written as on the command line.

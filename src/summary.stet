@@ -6,10 +6,12 @@ import ./refinement { Outcome, Round }
 import ./swr
 import ./warnings { Warning }
 
-// A result that an antenna could have, the SWR that it gives on the user's line, the rounds that
-// led to it, and its answer's warnings.
-pub data Load { impedance: Complex, swr: F64, rounds: List<Round>, warnings: List<Warning> }
-  where swr > 0
+// Rounds that end in a result that an antenna could have, the SWR that it gives on the user's line,
+// and its answer's warnings.
+pub data Load { rounds: List<Round>, swr: F64, warnings: List<Warning> }
+  where rounds.size > 0, swr > 0
+
+pub fn Load.impedance(self) -> Complex { @rounds[@rounds.size - 1].impedance }
 
 pub type Answer = converged(Load) | unconverged(Load?)
 
@@ -62,9 +64,9 @@ spec fn stands_for(answer: Answer, outcome: Outcome) -> Bool {
 // It has the outcome's rounds and warnings, and its impedance is the last round's.
 spec fn is_result_of(load: Load, outcome: Outcome) -> Bool {
   identical(load.rounds, outcome.rounds)
-    and identical(outcome.rounds.last()?.impedance, some(load.impedance))
+    and identical(outcome.rounds.last()?.impedance, some(load.impedance()))
     and load.warnings.has(:not_thin) == not outcome.dipole.is_thin()
-    and load.warnings.has(:gap_sensitive) == (load.impedance.re > 1000)
+    and load.warnings.has(:gap_sensitive) == (load.impedance().re > 1000)
 }
 
 fn answer_for(outcome: Outcome, line: Positive) -> Answer {
@@ -72,9 +74,8 @@ fn answer_for(outcome: Outcome, line: Positive) -> Answer {
 
   impedance = outcome.impedance() else return :unconverged(none)
   load = Load {
-    impedance,
-    swr: swr.of(impedance, line),
     rounds: outcome.rounds,
+    swr: swr.of(impedance, line),
     warnings: warnings.of(outcome),
   }
 

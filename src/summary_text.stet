@@ -20,8 +20,8 @@ fn row_line(row: Row) -> Text {
 }
 
 fn load_cells(load: Load?) -> List<Text> {
-  some(Load { impedance, swr, .. }) = load else return ["-", "-", "-"]
-  [six_digits(impedance.re), six_digits(impedance.im), four_digits(swr)]
+  shown = load else return ["-", "-", "-"]
+  [six_digits(shown.impedance().re), six_digits(shown.impedance().im), four_digits(shown.swr)]
 }
 
 pub fn finding_lines(rows: [Row], max_swr: F64) -> Text {

@@ -33,7 +33,7 @@ fn data_line(row: Row, line: Positive) -> Text? {
 }
 
 fn numbers(row: Row, load: Load, line: Positive) -> Text {
-  s = reflection(load.impedance, line)
+  s = reflection(load.impedance(), line)
   "{row.frequency.megahertz} {s.re} {s.im}"
 }
 

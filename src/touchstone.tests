@@ -78,7 +78,7 @@ type Exponent = Int where -30 <= it <= 30
 
 test "both parts of S read back exactly" (r: Exponent, x: Exponent, digits: Thousandths) {
   load = load_from([Complex { re: 1.7 * 10.0.powi(r), im: F64(digits) / 7 * 10.0.powi(x) }])
-  s = reflection(load.impedance, 50)
+  s = reflection(load.impedance(), 50)
   lines = text(1, 0.001, 50, rows_at("14.1", [:converged(load)])).lines()
   (written, label) = lines[2].cut_text(" ! ")
   expect written.split(' ').map(word => word.to_float()) == [some(14.1), some(s.re), some(s.im)]
