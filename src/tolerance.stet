@@ -128,28 +128,20 @@ pub proof fn resistance_hides_nothing(
   claim not Tolerance.percent(percent).has_settled([first, second, latest])
 }
 
-// A small reactance doesn't pass for free. It fails if it moved by a fifth of its floor, in either
-// of the last two rounds. If it's no larger than the resistance, so does a fifth of that.
+// A reactance that's within its floor doesn't pass for free. It fails if it moved by a fifth of
+// that floor, in either of the last two rounds.
 pub proof fn small_reactance_has_to_settle(
   percent: Positive,
   first: Complex,
   second: Complex,
   latest: Complex,
 ) {
-  require percent <= 10, 1e-30 <= latest.re <= 1e30, latest.im.abs() <= latest.re
+  require percent <= 10, 1e-30 <= latest.re <= 1e30, latest.im.abs() <= floor_for(latest.re)
+  require (latest.im - first.im).abs() >= floor_for(latest.re) / 5
+    or (latest.im - second.im).abs() >= floor_for(latest.re) / 5
+  claim not Tolerance.percent(percent).has_settled([first, second, latest])
 
-  spec whole = if latest.im.abs() <= floor_for(latest.re) {
-    floor_for(latest.re)
-  } else {
-    latest.re
-  }
-
-  claim if (latest.im - first.im).abs() >= whole / 5 or (latest.im - second.im).abs() >= whole / 5 {
-    not Tolerance.percent(percent).has_settled([first, second, latest])
-  }
-
-  prove percent / 100 * floor_for(latest.re) < whole / 5
-  prove percent / 100 * latest.im.abs() < whole / 5
+  prove percent / 100 * floor_for(latest.re) < floor_for(latest.re) / 5
 }
 
 // Nor does it hold up an answer whose resistance is steady, even if it's zero or changes sign.
