@@ -57,25 +57,40 @@ fn reactance_scale(impedance: Complex) -> F64 {
   max(impedance.im.abs(), floor)
 }
 
-// This is the harm that the rule for settling is meant to prevent.
-test "a converged answer is within its tolerance of one with far more segments" {
-  length = each(0.01, 0.3, 0.48, 0.5, 0.9, 1.0, 1.5)
-  thickness = each(1e-3, 1e-4, 1e-6)
+fn converged_answer(dipole: Dipole, percent: Positive) -> Complex {
+  outcome = refine_quietly(dipole, Criteria { tolerance: :percent(percent), min_radii: 0.1 })
+  expect outcome.verdict == :converged
+  outcome.rounds.last()?.impedance else panic("a converged answer has rounds")
+}
+
+fn check_against_finest(length: F64, thickness: F64, percents: [F64]) {
   dipole = in_wavelengths(length, length * thickness)
   finest = moments.feed_impedance(dipole, 4096)
-  for percent in [5.0, 2.0, 1.0] {
-    outcome = refine_quietly(dipole, Criteria { tolerance: :percent(percent), min_radii: 0.1 })
-    expect outcome.verdict == :converged
-    answer = outcome.rounds.last()?.impedance else panic("a converged answer has rounds")
+  for percent in percents {
+    answer = converged_answer(dipole, percent)
     expect (answer.re - finest.re).abs() <= percent / 100 * finest.re
-    if (length, thickness, percent) == (0.9, 1e-3, 1.0) {
-      // The tolerance bounds the change and not the error. This X turns around at 512 segments, so
-      // three rounds agree within the 2.03 ohms that it's allowed, while it has further to go.
-      expect 2.37 < answer.im - finest.im < 2.38
-    } else {
-      expect (answer.im - finest.im).abs() <= percent / 100 * reactance_scale(finest)
-    }
+    expect (answer.im - finest.im).abs() <= percent / 100 * reactance_scale(finest)
   }
+}
+
+// A converged answer that's far off is the harm that the rule for settling is meant to prevent.
+test "these wires converge to within their tolerance of a solve with far more segments" {
+  check_against_finest(each(0.01, 0.3, 0.48, 0.5, 1.0, 1.5), each(1e-3, 1e-4, 1e-6), [5, 2, 1])
+}
+
+test "near antiresonance, thin wires are within their tolerance down to 1%, and tubing to 2%" {
+  check_against_finest(0.9, 1e-6, [5, 2, 1])
+  check_against_finest(0.9, 1e-4, [5, 2, 1])
+  check_against_finest(0.9, 1e-3, [5, 2])
+}
+
+// The tolerance bounds the change and not the error. This X turns around at 512 segments, so three
+// rounds agree within the 2.03 ohms that it's allowed, while it has further to go.
+test "an X that turns around can converge with an error that's over its allowance" {
+  dipole = in_wavelengths(0.9, 0.9 * 1e-3)
+  (answer, finest) = (converged_answer(dipole, 1), moments.feed_impedance(dipole, 4096))
+  expect (answer.re - finest.re).abs() <= 0.01 * finest.re
+  expect 2.37 < answer.im - finest.im < 2.38
 }
 
 test "a converged answer for tubing is within its tolerance of another solver's" {

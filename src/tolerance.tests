@@ -35,7 +35,7 @@ test "a reactance near zero can settle, but isn't let off" {
   expect not settles(tolerance, [(70, 0.5), (70, 0.5), (70, -0.5)])
 }
 
-test "a small reactance has no step at a tenth of the resistance" {
+test "a reactance that's under its floor may move by a share of the floor" {
   sign = each(-1.0, 1.0)
   expect settles(:percent(1), [(70, sign * 6.5), (70, sign * 6.5), (70, sign * 7)])
   expect settles(:percent(1), [(70, sign * 7), (70, sign * 7), (70, sign * 7.1)])
