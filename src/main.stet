@@ -1,4 +1,5 @@
-// dipole --length METERS --radius METERS [--line OHMS [--max-swr RATIO] [--touchstone FILE]] MHZ...
+// dipole --length METERS --radius METERS [--tolerance AMOUNT] [--min-segment RADII]
+//   [--line OHMS [--max-swr RATIO] [--touchstone FILE]] MHZ...
 //
 // Prints each frequency's rounds as they're solved, and then its answer. A summary may follow,
 // and be saved as a Touchstone file.
