@@ -65,6 +65,8 @@ pub fn conclusion(criteria: Criteria, outcome: Outcome) -> Text {
 }
 
 fn warning_lines(due: [Warning]) -> Text {
+  claim if due is [warning] { result == "warning: {warning.message}\n" }
+
   due.map(warning => "warning: {warning.message}\n").join("")
 }
 

@@ -101,6 +101,7 @@ pub fn refine<E>(dipole: Dipole, criteria: Criteria, on_round: fn([Round]) fails
     invariant if rounds.last() is some(last) { segments == 2 * last.segments }
     invariant not last_three_agree(criteria.tolerance, impedances_of(rounds))
     invariant are_solves(dipole, rounds)
+    invariant if rounds.size >= 2 { mesh.sees_gap(dipole, rounds[0].segments) }
     invariant moments.feed_impedance.calls.size == rounds.size
     invariant (rounds.first()?.segments else segments)
       == mesh.first_count(dipole, criteria.min_radii)
