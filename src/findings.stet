@@ -68,6 +68,9 @@ pub fn resonances(rows: [Row]) -> List<Resonance> {
 }
 
 fn resonance_above(rows: [Row], lower: Int) -> Resonance? {
+  claim (result is not none) == counts(rows, lower)
+  claim if result is some(resonance) { resonance.lower == lower and is_resonance(rows, resonance) }
+
   :converged(below) = rows[lower].answer else return none
   :converged(above) = rows[lower + 1].answer else return none
   (x_below, x_above) = (below.impedance().im, above.impedance().im)
