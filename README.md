@@ -1,10 +1,14 @@
 # dipole
 
-Computes the feed impedance of a straight wire that's driven at its center, as a perfect conductor in
-free space. It doubles the segment count until the answer settles, or until the segments would be too
-short, and prints every round.
+This command predicts how a dipole antenna will load a transmitter. A dipole is a straight wire that's
+driven at its center. Given its length, its radius and some frequencies, the command computes the feed
+impedance Z at each one, as a resistance R and a reactance X. It can also sweep a band, to find where the
+wire is resonant and where it matches your feed line. It treats the wire as a perfect conductor in free
+space.
 
-Build it with `stet release -o out/dipole`. Lengths are in meters, and frequencies in megahertz.
+## A first answer
+Build the program with `stet release -o out/dipole`. Lengths are in meters, and frequencies are in
+megahertz. This is a wire for the 20 m band:
 
     $ out/dipole --length 10.3 --radius 0.001 14.1
     14.1 MHz: 0.4844 wavelengths long, with a 0.206 m feed gap
@@ -15,46 +19,12 @@ Build it with `stet release -o out/dipole`. Lengths are in meters, and frequenci
     converged: Z = 71.7243 - j2.30915 ohm
       R stayed within 2%, and X within 1.434 ohm, over the last 3 rounds.
 
-    $ out/dipole --length 1 --radius 0.001 --tolerance 0.5ohm --min-segment 8 144 146 148 | grep -A1 converged
-    unconverged: Z = 72.7082 + j3.48189 ohm
-      The next round needs 128 segments, which would be shorter than the limit of 8 radii.
-    …
+Each row is a *round*, which cuts the wire into that many segments and solves for their currents. The
+program doubles the count until R and X settle, and then calls the answer *converged*. If the segments
+would get too short first, it says so, and calls the last result *unconverged*.
 
-- `--tolerance` is a percentage (2% by default) or a number of ohms. An answer has converged when the
-  two rounds before it are both within the tolerance of it, in resistance R and in reactance X. A
-  percentage is of R for R. For X it's of the larger of |X| and a floor, since nothing could meet a share
-  of X at resonance. If |X| is under the floor, the answer gives X's allowance in ohms. X and R are the
-  latest round's.
-
-  | R | The floor |
-  |-|-|
-  | up to 100 ohms | R |
-  | from 100 to 1,000 ohms | 100 ohms |
-  | over 1,000 ohms | a tenth of R |
-
-- `--min-segment` is the shortest segment that may be solved, as a multiple of the radius (2 by default).
-- The exit code is 0 if every frequency converged, 1 if any didn't, 2 for a bad command line, and 3 if
-  results couldn't be written. A closed pipe gives 141.
-
-Each round takes four times as long as the one before. 8,192 segments take about 0.2 s, and 131,072
-about 40 s and 10 MB.
-
-## The feed gap
-The source is spread over a gap of 2% of the length or of the wavelength, whichever is shorter, and you
-can't set it. A high impedance depends on that gap. So an answer whose R is over 1,000 ohms is
-*gap-sensitive*, converged or not, and says so. This is an 80 m dipole used on 40 m:
-
-    $ out/dipole --length 40 --radius 0.001 7.1
-    7.1 MHz: 0.9473 wavelengths long, with a 0.8 m feed gap
-    …
-    converged: Z = 5497.05 + j1111.99 ohm
-      R and X both stayed within 2% over the last 3 rounds.
-    warning: R is over 1000 ohm, so this answer depends on the feed gap.
-
-With a 5 cm center insulator it's about 5700 - j340 ohms, so you'd tune out the wrong sign.
-
-**Impedances without the warning can still move by about a tenth,** and R alone by more. At 8.244 MHz,
-that insulator takes the same wire from about 780 - j2090 ohms to 640 - j1920.
+The exit code is 0 if every frequency converged, 1 if any didn't, 2 for a bad command line, and 3 if
+results couldn't be written. A closed pipe gives 141.
 
 ## Sweeping a band
 A frequency may be a range, `FROM:TO:STEP`, of up to 10,000 frequencies. It stands for FROM, FROM + STEP
@@ -133,7 +103,59 @@ use `grep -v unconverged`.
 FILE is written after the summary is printed, and replaces any file of that name, all at once. A run that
 stops before then leaves it alone. If it can't be written, the message names it and the exit code is 3.
 
-## The method
+**Don't send standard output to FILE too.** The save then replaces what was printed, with no error.
+
+## Choosing when to stop
+`--tolerance` is a percentage (2% by default) or a number of ohms, such as `0.5ohm`. An answer has
+converged when the two rounds before it are both within the tolerance of it, in R and in X.
+
+For R, a percentage is of R itself. For X, it's of the larger of |X| and a *floor*, since nothing could
+meet a share of X at resonance. If |X| is under the floor, the answer gives X's allowance in ohms. X and R
+here are the latest round's.
+
+| R | The floor |
+|-|-|
+| up to 100 ohms | R |
+| from 100 to 1,000 ohms | 100 ohms |
+| over 1,000 ohms | a tenth of R |
+
+`--min-segment` is the *limit*: the shortest segment that may be solved, as a multiple of the radius (2 by
+default). Here the limit comes first:
+
+    $ out/dipole --length 1 --radius 0.001 --tolerance 0.5ohm --min-segment 8 144
+    …
+    unconverged: Z = 72.7082 + j3.48189 ohm
+      The next round needs 128 segments, which would be shorter than the limit of 8 radii.
+
+**At the default limit, a wire under 256 radii long never converges,** whatever the tolerance, because
+three rounds need 128 segments. A lower `--min-segment` is the way out:
+
+    $ out/dipole -l 0.325 -r 0.0015 -m 0.1 435
+    …
+    converged: Z = 73.3563 + j3.63648 ohm
+      R stayed within 2%, and X within 1.467 ohm, over the last 3 rounds.
+
+Each round takes four times as long as the one before. A round of 8,192 segments takes about 0.2 s, and
+one of 131,072 takes about 40 s and 10 MB.
+
+## The feed gap
+The source is spread over a gap of 2% of the length or of the wavelength, whichever is shorter, and you
+can't set it. A high impedance depends on that gap. So an answer whose R is over 1,000 ohms is
+*gap-sensitive*, converged or not, and says so. This is an 80 m dipole used on 40 m:
+
+    $ out/dipole --length 40 --radius 0.001 7.1
+    7.1 MHz: 0.9473 wavelengths long, with a 0.8 m feed gap
+    …
+    converged: Z = 5497.05 + j1111.99 ohm
+      R and X both stayed within 2% over the last 3 rounds.
+    warning: R is over 1000 ohm, so this answer depends on the feed gap.
+
+With a 5 cm center insulator it's about 5700 - j340 ohms, so you'd tune out the wrong sign.
+
+**Impedances without the warning can still move by about a tenth,** and R alone by more. At 8.244 MHz,
+that insulator takes the same wire from about 780 - j2090 ohms to 640 - j1920.
+
+## The method and its accuracy
 It solves Pocklington's equation by Galerkin's method, with sinusoidal currents on equal segments. The
 kernel is that of a tube, and is integrated by Gauss-Legendre rules. The source is a uniform field
 across the feed gap.
@@ -151,12 +173,16 @@ converged answer with the value that the rounds approach, as estimated from 8,19
 | 0.5% | 1,059 | 10 | 2.0 |
 | 0.1% | 797 | 75 | 2.6 |
 
+**A tolerance in ohms can be missed by more than this table shows.** `-l 40 -r 0.00095 -t 0.5ohm 7.557`
+converges with R = 3619.58, though 16,384 segments give 3617.74.
+
 Tubing meets the limit early, so its last result can be well off. At the default limit, on seven dipoles
 from 0.05 to 1.5 wavelengths, the tests find it within 6.5% of an independent solver's for a length of
 100 radii, 3.5% for 400 and 1% for 2,000. For X, those are shares of the larger of |X| and R.
 
 ## What's proved, and what's tested
-Proved, in the program's floating-point arithmetic, of the values that were read from the command line:
+These rules are proved, in the program's floating-point arithmetic, of the values that were read from the
+command line:
 - **What's solved.** Each frequency is refined once, in order, with your length, radius, tolerance and
   limit.
 - **The limit.** The solver is never given segments shorter than your multiple of the radius, apart
@@ -206,29 +232,35 @@ The proofs don't say that the solver's numbers are right, or that a run ends wit
 where a result is turned into text, so it's only tested that the printed numbers, the printed findings
 and the whole file show the values that were proved.
 
-Only tested:
-- The impedances. They're compared with the textbook's half-wave and short dipoles, and with far finer
+The rest is only tested:
+- **The impedances** are compared with the textbook's half-wave and short dipoles, and with far finer
   solves. For very thin wires and for tubing of 100 to 2,000 radii, they're also compared with the power
   in the far field, and with solvers that use Hallén's equation. For tubing, the value that the rounds
   approach agrees within 0.1%. Those solvers were written for this project and have the same feed gap,
-  and no outside program or measurement was used.
-- Reading the command line, and refusing a bad one. That a decimal that's exactly on a limit is within it.
-- The text: the heading and its warning, each row's digits and columns, and the rest of each reason. The
-  rows and the answer are read back, and compared with a plain model of refining on generated wires.
-  What a converged answer says of its rounds is checked against the rows above it. That includes the
-  ohms that it gives as X's allowance, and that their rounding never leaves X's change outside them.
-- Reading decimals as exact fractions, and rounding them to floats. So it's only tested that a frequency's
-  rounds and answer are the same in a range as alone, and with a summary as without.
-- The value of each SWR, up to 1e220, and of each `near`. The summary's text, and its count of unconverged
-  rows, which are compared with a plain model on generated sweeps.
-- That a printed `near` is between its two frequencies, and has no more digits than that takes.
-- That the warnings printed with the answers are just those that the summary counts and the file labels,
-  on generated wires, and the order of a line's labels.
-- The Touchstone file's text, which is compared with a plain model on generated sweeps. That S reads back
-  exactly, and gives R and X up to an SWR of 1e9. That no line up to there is called `R imprecise`. That a
-  kill, a power loss, or a full or failing disk leaves the old file or the whole new one, on a simulated
-  disk. No Smith chart tool or analyzer was tried.
-- That extreme inputs don't crash the solver.
+  and no outside program or measurement was used. Extreme inputs are tried too, and don't crash the solver.
+- **The command line** is tested with good arguments and with bad ones, which have to be refused. A decimal
+  that's exactly on a limit has to count as within it.
+- **Decimals** are read as exact fractions and rounded to floats, and neither step is proved. So it's only
+  tested that a frequency's rounds and answer are the same in a range as alone, and with a summary as
+  without.
+- **An answer's text** is tested for its heading and the warning there, each row's digits and columns, and
+  the rest of each reason. The rows and the answer are read back, and compared with a plain model of
+  refining on generated wires. What a converged answer says of its rounds is checked against the rows
+  above it. That includes X's allowance in ohms, whose rounding must never leave X's change outside it.
+- **The summary's text** and its count of unconverged rows are compared with a plain model on generated
+  sweeps. Tests check the value of each SWR, up to 1e220, and of each `near`. They also check that a
+  printed `near` is between its two frequencies, and has no more digits than that takes.
+- **The warnings** that are printed with the answers are compared, on generated wires, with those that the
+  summary counts and the file labels. The order of a line's labels is tested too.
+- **The Touchstone file's text** is compared with a plain model on generated sweeps. S has to read back
+  exactly. Up to an SWR of 1e9, it has to give R and X, and its line mustn't be called `R imprecise`. No
+  Smith chart tool or analyzer was tried.
+- **A save that's cut short** is tried on a simulated disk. A kill, a power loss, or a full or failing disk
+  has to leave the old file or the whole new one.
 
-Checked on every run: the ranges of the inputs, and that each round's result is finite and has a positive
-resistance.
+On every run, the program checks the ranges of its inputs, and that each round's result is finite and has
+a positive resistance.
+
+To check all of that, run `stet prove --thorough` and then `stet test --thorough --scripts`. Each module in
+src/ has its claims in it and its tests beside it. The tests of the whole command are in src/main.tests and
+src/end_to_end/, which has a file for each topic, and test/run.sh tries the built program.
