@@ -17,7 +17,13 @@ pub type Verdict =
 // One solve: how many segments the wire was cut into, and the impedance that they gave.
 pub data Round { segments: Int, impedance: Complex }
 
-fn impedances_of(rounds: [Round]) -> List<Complex> { rounds.map(round => round.impedance) }
+fn impedances_of(rounds: [Round]) -> List<Complex> {
+  // The claims below use this as the code does, so they couldn't show a slip in it.
+  claim result.size == rounds.size
+    and every i, round in rounds { identical(result[i], round.impedance) }
+
+  rounds.map(round => round.impedance)
+}
 
 pub data Outcome { dipole: Dipole, rounds: List<Round>, verdict: Verdict }
 
